@@ -1,0 +1,77 @@
+// A read: words that are fetched together, and the variables that they hold.
+//
+// If any of those has an update counter, the counter is both the first word and the last.
+import ./memory { Word, word_bytes }
+import ./rate { Rate }
+import ./watch_list { Variable }
+
+// `index` is the variable's place in the watch list, and `at` is its first word's in the read.
+pub data Member { index: Size, variable: Variable, at: Size }
+
+pub data Read { rate: Rate, words: List<Word>, members: List<Member> }
+  where not words.is_empty(), members.all(member => is_covered(member, words))
+
+// Whether the read fetches all of the member, between two looks at its counter if it has one.
+fn is_covered(member: Member, words: [Word]) -> Bool {
+  first = member.variable.first_word()
+  end = member.at + member.variable.last_word() - first + 1
+  if end > words.size { return false }
+  for at in member.at..end {
+    if words[at] != first + at - member.at { return false }
+  }
+
+  counter = member.variable.counter else return true
+  0 < member.at and end < words.size and words[0] == counter and words[words.size - 1] == counter
+}
+
+// Returns the words to fetch for `data`, which is in ascending order. It reads straight through a
+// gap if that costs no more than starting a new burst.
+pub fn route(counter: Word?, data: [Word], setup: Size) -> List<Word> {
+  var words = List<Word>()
+  if counter is some(before) { words.push(before) }
+  for word in data { go_to(edit words, word, setup) }
+  if counter is some(after) { go_to(edit words, after, setup) }
+  words
+}
+
+fn go_to(edit words: List<Word>, word: Word, setup: Size) {
+  if words.last() is some(last) and word - last - 1 <= setup {
+    for between in last + 1..word { words.push(between) }
+  }
+
+  words.push(word)
+}
+
+// Returns how much of the allowance these words take, if they're fetched in one tick.
+pub fn cost(words: [Word], setup: Size) -> Size {
+  var total = words.size
+  for at, word in words {
+    if at == 0 or words[at - 1] + 1 != word { total += setup }
+  }
+
+  total
+}
+
+// Takes the member's value from the words that its read fetched, and puts it in the low bytes of
+// the result. Returns none if the value may have been caught halfway through an update.
+pub fn Member.value(self, fetched: [u32]) -> u64? {
+  require not fetched.is_empty()
+
+  // A value is discarded just when its counter changed during the read, or showed an update.
+  claim (result is none)
+    == (@variable.counter is not none
+      and (fetched[0] != fetched[fetched.size - 1] or fetched[0] % 2 == 1))
+
+  if @variable.counter is not none and not is_undisturbed(fetched[0], fetched[fetched.size - 1]) {
+    return none
+  }
+
+  skipped = 8 * (@variable.address % word_bytes)
+  more_words = @variable.last_word() - @variable.first_word()
+  var bits = u64(fetched[@at]) >> skipped
+  if more_words >= 1 { bits |= u64(fetched[@at + 1]) << (32 - skipped) }
+  if more_words == 2 { bits |= u64(fetched[@at + 2]) <<% (64 - skipped) }
+  bits
+}
+
+fn is_undisturbed(before: u32, after: u32) -> Bool { before == after and (before & 1) == 0 }
