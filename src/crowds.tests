@@ -1,0 +1,42 @@
+// Generated watch lists, whose variables are packed into a few words so that they often meet.
+import ./debug_port { Link }
+import ./rate { Rate }
+import ./value { Kind }
+import ./watch_list { Variable }
+
+pub type NearAddress = Int where 0 <= it < 64
+pub type NearWord = Int where 0 <= it < 20
+pub type SmallAllowance = Int where 1 <= it <= 24
+pub type SmallSetup = Int where 0 <= it <= 3
+
+pub table Pace | rate: Rate {
+  hz_1000      | 1_000_000
+  hz_700       | 700_000
+  hz_300       | 300_000
+  hz_100       | 100_000
+  hz_70        | 70_000
+  hz_50        | 50_000
+  hz_33_3      | 33_300
+  hz_10        | 10_000
+}
+
+pub data Wish { address: NearAddress, kind: Kind, pace: Pace, counter: NearWord, is_checked: Bool }
+pub type Wishes = List<Wish> where it.size <= 12
+
+pub fn variables_for(wishes: [Wish]) -> List<Variable> {
+  wishes.map(wish => {
+    is_checked = wish.is_checked or wish.address % 4 + wish.kind.bytes > 4
+    Variable {
+      name: "v",
+      address: wish.address,
+      kind: wish.kind,
+      rate: wish.pace.rate,
+      counter: if is_checked { wish.counter } else { none },
+    }
+  })
+}
+
+// A link that has room for `payload` words after one setup.
+pub fn link_for(payload: SmallAllowance, setup: SmallSetup) -> Link {
+  Link { allowance: payload + setup, setup }
+}

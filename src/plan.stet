@@ -1,0 +1,110 @@
+// Decides which variables are read together.
+//
+// It takes the variables fastest first. Each joins the nearby read where it adds the fewest words a
+// second, or starts its own if that's cheaper. A read stops growing at one tick's allowance, since
+// a longer one is likelier to meet an update, and keeps the others waiting.
+import ./debug_port { Link }
+import ./memory { Word }
+import ./rate { Rate }
+import ./read as reads { Member, Read }
+import ./watch_list { Variable }
+
+// What a read fetches. `data` is in ascending order, and has only the words that hold variables.
+type Shape { counter: Word?, data: List<Word>, cost: Size }
+
+// A read that can still grow.
+type Draft { rate: Rate, shape: Shape, members: List<Size> }
+
+// The first and the latest draft to use a word. The first is the fastest, and the latest is the
+// likeliest to have the same rate as the next variable, so no others are worth trying.
+type Users { first: Size, latest: Size }
+
+type Planner { link: Link, drafts: List<Draft> = [], users: Map<Word, Users> = Map() }
+
+pub fn plan(variables: [Variable], link: Link) -> List<Read> {
+  var order = List.filled_by(variables.size, index => Size(index)), planner = Planner { link }
+  order.sort_by(index => (-variables[index].rate, variables[index].address))
+  for index in order { planner.add(index, variables[index]) }
+  planner.drafts.map(draft => draft.finish(variables, link))
+}
+
+// Returns the words that the reads take in a thousand seconds, before any split or retry.
+pub fn load(planned: [Read], link: Link) -> Size {
+  Size(planned.sum(read => read.rate * reads.cost(read.words, link.setup)))
+}
+
+fn Planner.add(edit self, index: Size, variable: Variable) {
+  alone = Shape { counter: none, data: [], cost: 0 }.with_variable(variable, @link)
+  var chosen = @drafts.size, shape = alone, least_load = alone.cost * variable.rate + 1
+  for candidate in @drafts_near(variable) {
+    draft = @drafts[candidate]
+    if not draft.suits(variable) { continue }
+    grown = draft.shape.with_variable(variable, @link)
+    added_load = (grown.cost - draft.shape.cost) * draft.rate
+    if added_load < least_load and grown.cost <= max(@link.allowance, draft.shape.cost) {
+      (chosen, shape, least_load) = (candidate, grown, added_load)
+    }
+  }
+
+  if chosen == @drafts.size {
+    @drafts.push(Draft { rate: variable.rate, shape, members: [index] })
+  } else {
+    @drafts[chosen].shape = shape
+    @drafts[chosen].members.push(index)
+  }
+
+  for word in variable.first_word()..=variable.last_word() { @note_use(word, chosen) }
+  if variable.counter is some(counter) { @note_use(counter, chosen) }
+}
+
+fn Planner.note_use(edit self, word: Word, draft: Size) {
+  edit users = @users.get_or_insert(word, Users { first: draft, latest: draft })
+  users.latest = draft
+}
+
+// Returns the drafts that could share a burst or a counter with the variable.
+fn Planner.drafts_near(self, variable: Variable) -> Set<Size> {
+  reach = @link.setup + 1
+  from = max(variable.first_word() - reach, 0)
+  to = min(variable.last_word() + reach, memory.size_in_words - 1)
+  var near = Set<Size>()
+  for word in from..=to {
+    if @users.get(word) is some(users) { near.extend([users.first, users.latest]) }
+  }
+
+  if variable.counter is some(counter) and @users.get(counter) is some(users) {
+    near.extend([users.first, users.latest])
+  }
+
+  near
+}
+
+// A read has at most one counter. A slower variable may join only at half the read's rate or less,
+// since then each of its periods contains a whole period of the read's, and so gets a sample.
+fn Draft.suits(self, variable: Variable) -> Bool {
+  (variable.rate == @rate or 2 * variable.rate <= @rate)
+    and (variable.counter is none or @shape.counter is none or variable.counter == @shape.counter)
+}
+
+fn Shape.with_variable(self, variable: Variable, link: Link) -> Shape {
+  var data = @data
+  for word in variable.first_word()..=variable.last_word() {
+    at = data.partition_point(other => other < word)
+    if data.get(at) != word { data.insert(at, word) }
+  }
+
+  counter = @counter else variable.counter
+  Shape { counter, data, cost: reads.cost(reads.route(counter, data, link.setup), link.setup) }
+}
+
+fn Draft.finish(self, variables: [Variable], link: Link) -> Read {
+  words = reads.route(@shape.counter, @shape.data, link.setup)
+  data_start = Int(@shape.counter is not none)
+  members = @members.map(index => {
+    variable = variables[index]
+    at = words[data_start..].find(variable.first_word()) else panic("a route has all of its data")
+    Member { index, variable, at: data_start + at }
+  })
+
+  Read { rate: @rate, words, members }
+}
