@@ -1,0 +1,54 @@
+// The tables that the commands print.
+import unicode
+import ./debug_port { Link }
+import ./memory { Word, address_text, word_bytes }
+import ./plan
+import ./rate { hertz_text, one_hertz, ticks_per_second }
+import ./read as reads { Read }
+import ./symbols { Symbol }
+
+// Lists the controller's variables as a watch list, for the user to cut down.
+pub fn memory_map() -> Text {
+  var rows: List<List<Text>> = [["# name", "address", "type", "hertz", "counter"]]
+  for symbol in Symbol.all {
+    counter = if symbol.kind.bytes > word_bytes { address_text(symbol.task.block) } else { "" }
+    for index in 0..symbol.count {
+      name = if symbol.count == 1 { "{symbol.name}" } else { "{symbol.name}[{index}]" }
+      address = address_text(symbol.address(index))
+      rows.push([name, address, symbol.kind.name, "50", counter, "# {symbol.meaning}"])
+    }
+  }
+
+  unicode.format_table(rows, [])
+}
+
+pub fn plan_table(planned: [Read], link: Link) -> Text {
+  var rows: List<List<Text>> = [["Hz", "words", "bursts", "variables"]]
+  for read in planned {
+    rows.push([
+      hertz_text(read.rate),
+      "{reads.cost(read.words, link.setup)}",
+      bursts_text(read.words),
+      read.members.map(member => member.variable.name).join(" "),
+    ])
+  }
+
+  needed = plan.load(planned, link)
+  capacity = link.allowance * ticks_per_second
+  var text = unicode.format_table(rows, [:right, :right])
+  text.add("\nThe reads need {hertz_text(needed)} of the port's {capacity} words a second.\n")
+  if needed > capacity * one_hertz { text.add("That's too many, so samples will be missed.\n") }
+  text
+}
+
+// Shows each burst as its address and its number of words, as in 0x1000+3.
+fn bursts_text(words: [Word]) -> Text {
+  var bursts = List<Text>(), start = 0
+  for at, word in words {
+    if words.get(at + 1) == word + 1 { continue }
+    bursts.push("{address_text(words[start] * word_bytes)}+{at + 1 - start}")
+    start = at + 1
+  }
+
+  bursts.join(" ")
+}
