@@ -1,0 +1,138 @@
+// Decides which reads go in each tick's packet.
+//
+// Each read is made once in each of its periods, earliest deadline first. One that doesn't fit goes
+// on at the start of the next tick, ahead of the others, since a pause would invite an update. One
+// that's overdue keeps its deadline, so it can't starve. Retries use only what's left.
+import ./debug_port { Link, Packet }
+import ./plan
+import ./rate { Rate, Tick, every_tick, period_end }
+import ./read as reads { Read }
+
+// A read's place in the plan, and when it's released or due.
+type Timer { at: Tick, read: Size }
+
+fn is_sooner(a: Timer, b: Timer) -> Bool { a.at < b.at or (a.at == b.at and a.read < b.read) }
+
+// `retry_until` is the tick at which a retry stops being of use.
+type Job { cost: Size, retry_until: Tick = 0, is_in_retries: Bool = false }
+
+type Attempt { read: Size, is_retry: Bool, words_sent: Size = 0 }
+
+pub type Schedule {
+  is_crowded: Bool,  // whether the port may be too slow for the plan
+  reserve: Size,     // the words that the urgent reads need in each tick
+  jobs: List<Job>,
+  waiting: Heap<Timer> = Heap(),  // by the start of their next period
+  ready: Heap<Timer> = Heap(),    // by deadline
+  retries: Deque<Size> = Deque(),
+  unfinished: Attempt? = none,
+}
+
+// An urgent read has periods of a single tick, so it can't wait for another to finish.
+fn is_urgent(rate: Rate) -> Bool { 2 * rate > every_tick }
+
+pub fn Schedule.new(planned: [Read], link: Link) -> Schedule {
+  // Splitting a read between two ticks can waste a setup in each tick.
+  is_crowded = plan.load(planned, link) > (link.allowance - link.setup) * every_tick
+  var schedule = Schedule { is_crowded, reserve: 0, jobs: [] }
+  for index, read in planned {
+    cost = reads.cost(read.words, link.setup)
+    if is_urgent(read.rate) and not is_crowded { schedule.reserve += cost }
+    schedule.jobs.push(Job { cost })
+    schedule.waiting.push(Timer { at: 0, read: index }, is_sooner)
+  }
+
+  schedule
+}
+
+// Fills this tick's empty packet, and appends each read that starts in it to `started`. The words
+// of one read follow those of the one before, from one packet to the next.
+pub fn Schedule.fill(
+  edit self,
+  tick: Tick,
+  planned: [Read],
+  edit packet: Packet,
+  edit started: Deque<Size>,
+) {
+  claim packet.link == old packet.link
+
+  @release(tick, planned)
+  var has_only_urgent = true
+  loop {
+    var attempt = @unfinished else @next_attempt(tick) else return
+    read = planned[attempt.read]
+    if attempt.words_sent == 0 {
+      // A read that can get no better chance than this has to start, whatever it delays.
+      is_best_chance = has_only_urgent and not attempt.is_retry
+      if not is_best_chance and @would_delay_urgent(attempt.read, packet) { return }
+      if not packet.add(read.words[0]) { return }
+      attempt.words_sent = 1
+      @dequeue(attempt)
+      started.push_back(attempt.read)
+    }
+
+    while attempt.words_sent < read.words.size {
+      if not packet.add(read.words[attempt.words_sent]) {
+        @unfinished = attempt
+        return
+      }
+
+      attempt.words_sent += 1
+    }
+
+    @unfinished = none
+    if not is_urgent(read.rate) { has_only_urgent = false }
+    if not attempt.is_retry {
+      @waiting.push(Timer { at: period_end(read.rate, tick), read: attempt.read }, is_sooner)
+    }
+  }
+}
+
+// Asks for a read to be made again, if there's room before the tick `until`.
+pub fn Schedule.retry(edit self, read: Size, until: Tick) {
+  edit job = @jobs[read]
+  job.retry_until = until
+  if not job.is_in_retries { @retries.push_back(read) }
+  job.is_in_retries = true
+}
+
+pub fn Schedule.cancel_retry(edit self, read: Size) { @jobs[read].retry_until = 0 }
+
+// Makes ready the reads whose periods have begun.
+fn Schedule.release(edit self, tick: Tick, planned: [Read]) {
+  while @waiting.peek() is some(next) and next.at <= tick {
+    (start, read) = (next.at, next.read)
+    @waiting.pop(is_sooner)
+    end = period_end(planned[read].rate, start)
+
+    // On a crowded port, every read runs late by about the same time. Aiming for the middle of the
+    // period gives slow ones the slack to land in it anyway, so it's the fastest that lose samples.
+    deadline = if @is_crowded { (start + end) / 2 } else { end }
+    @ready.push(Timer { at: deadline, read }, is_sooner)
+  }
+}
+
+// Returns the attempt that should start next, and leaves it in its queue.
+fn Schedule.next_attempt(edit self, tick: Tick) -> Attempt? {
+  if @ready.peek() is some(next) { return Attempt { read: next.read, is_retry: false } }
+  loop {
+    attempt = Attempt { read: try @retries.first(), is_retry: true }
+    if tick < @jobs[attempt.read].retry_until { return attempt }
+    @dequeue(attempt)
+  }
+}
+
+fn Schedule.dequeue(edit self, attempt: Attempt) {
+  if attempt.is_retry {
+    @retries.pop_front()
+    @jobs[attempt.read].is_in_retries = false
+  } else {
+    @ready.pop(is_sooner)
+  }
+}
+
+// Whether starting a read now could leave too little of the next tick for the urgent reads.
+fn Schedule.would_delay_urgent(self, read: Size, packet: Packet) -> Bool {
+  excess = @jobs[read].cost - packet.room()
+  @reserve > 0 and excess > 0 and packet.link.setup + excess + @reserve > packet.link.allowance
+}
