@@ -1,0 +1,174 @@
+import random
+import ./crowds { SmallAllowance, SmallSetup, Wishes }
+import ./debug_port { Burst }
+import ./read as reads
+
+// A controller whose memory at any step can be worked out. Every `cycle` steps, it makes each
+// counter odd, changes the other words one in each step, and makes the counters even again. It
+// takes up to `stride` steps between two words that are read.
+type Bench {
+  link: Link,
+  counters: List<Int>,
+  stride: Size,
+  rng: random.Rng,
+  step: Size = 30,
+  steps_at_ticks: List<Int> = [30],
+}
+
+const cycle = 60
+
+fn count_at(step: Int) -> Int {
+  2 * (step / cycle) + Int(step % cycle >= 1) + Int(step % cycle >= 25)
+}
+
+fn Bench.word_at(self, step: Int, word: Int) -> u32 {
+  if @counters.has(word) { return u32(count_at(step)) }
+  version = step / cycle + Int(step % cycle >= 2 + word % 20)
+  u32.wrap((version * 101 + word) *% 0x9e37_79b1)
+}
+
+fn Bench.level_at(self, step: Int, variable: Variable) -> Level {
+  var bits: u64 = 0
+  for byte in reverse variable.address..variable.address + variable.kind.bytes {
+    bits = (bits << 8) | u64(@word_at(step, byte / 4).le_bytes()[byte % 4])
+  }
+
+  variable.kind.level(bits)
+}
+
+Bench is DebugPort {
+  fn transfer(edit self, bursts: [Burst], edit words: List<u32>) {
+    if bursts.sum(burst => @link.setup + burst.count) > @link.allowance { panic("too many words") }
+    for burst in bursts {
+      for offset in 0..burst.count {
+        @step += @rng.below(@stride + 1)
+        words.push(@word_at(@step, burst.first + offset))
+      }
+    }
+
+    @step += @rng.below(@stride + 1)
+    @steps_at_ticks.push(@step)
+  }
+}
+
+fn run(
+  variables: [Variable],
+  link: Link,
+  ticks: Size,
+  stride: Size,
+  seed: u64 = 1,
+) -> (Bench, List<Reading>) {
+  counters = variables.filter_map(variable => variable.counter.map(word => Int(word)))
+  var bench = Bench { link, counters, stride, rng: random.new(seed) }
+  var sampler = Sampler.new(variables, link), readings = List<Reading>()
+  with DebugPort = edit bench {
+    for _ in 0..ticks { sampler.tick(edit readings) }
+  }
+
+  (bench, readings)
+}
+
+// The periods in which a variable got a value.
+fn periods_kept(readings: [Reading], index: Size, rate: rate.Rate) -> List<Int> {
+  kept = readings.filter(reading => reading.index == index and reading.level is not none)
+  kept.map(reading => reading.tick * rate / 1_000_000)
+}
+
+// How many values each variable in a watch list gets in a second.
+fn kept_in_a_second(list: Str, allowance: debug_port.Allowance, stride: Size) -> List<Int> {
+  variables = watch_list.parse(list) catch _ { panic("the list doesn't parse") }
+  (_, readings) = run(variables, Link { allowance, setup: 2 }, 1000, stride)
+  List.filled_by(variables.size, index => periods_kept(readings, index, variables[index].rate).size)
+}
+
+type Stride = Int where 0 <= it <= 12
+
+test "every value was whole and in memory in its tick, and no period gets two" (
+  wishes: Wishes,
+  payload: SmallAllowance,
+  setup: SmallSetup,
+  stride: Stride,
+  seed: u64,
+) {
+  variables = crowds.variables_for(wishes)
+  (bench, readings) = run(variables, crowds.link_for(payload, setup), 120, stride, seed)
+  for reading in readings {
+    variable = variables[reading.index]
+    if reading.level is none {
+      expect variable.counter is not none and stride > 0
+      continue
+    }
+
+    expect any step in bench.steps_at_ticks[reading.tick]
+        ..bench.steps_at_ticks[reading.tick + 1] + 1 {
+      bench.level_at(step, variable) == reading.level
+        and (variable.counter is none or count_at(step) % 2 == 0)
+    }
+  }
+
+  for index, variable in variables {
+    periods = periods_kept(readings, index, variable.rate)
+    expect every at in 1..periods.size { periods[at - 1] < periods[at] }
+  }
+}
+
+// The narrowest link that passes the usual test for scheduling by deadlines without preemption: the
+// reads' shares of a tick, with room for the longest read in the shortest period.
+fn link_with_room(variables: [Variable], setup: SmallSetup) -> Link {
+  for payload in 1..1000 - setup {
+    link = Link { allowance: payload + setup, setup }
+    planned = plan.plan(variables, link)
+    costs = planned.map(read => F64(reads.cost(read.words, setup)))
+    periods = planned.map(read => F64(1_000_000 / read.rate))
+    var needed = (costs.max_by(cost => cost) else 0.0) / (periods.min_by(period => period) else 1.0)
+    for at, cost in costs { needed += cost / periods[at] }
+    if needed <= F64(payload) { return link }
+  }
+
+  panic("a dozen variables fit in the widest link")
+}
+
+test "no sample is missed if the port has room and nothing is discarded" (
+  wishes: Wishes,
+  setup: SmallSetup,
+) {
+  variables = crowds.variables_for(wishes)
+  (_, readings) = run(variables, link_with_room(variables, setup), 300, 0)
+  for index, variable in variables {
+    ended = 300 * variable.rate / 1_000_000
+    expect periods_kept(readings, index, variable.rate).first_items(ended)
+      == List.filled_by(ended, period => period)
+  }
+}
+
+test "no variable starves, however slow the port" (
+  wishes: Wishes,
+  payload: SmallAllowance,
+  setup: SmallSetup,
+) {
+  variables = crowds.variables_for(wishes)
+  (_, readings) = run(variables, crowds.link_for(payload, setup), 600, 0)
+  late = readings.filter(reading => reading.tick >= 300)
+  expect every index in 0..variables.size { late.any(reading => reading.index == index) }
+}
+
+test "a port that's exactly full misses nothing" {
+  expect kept_in_a_second("a 0 u32 1000\nb 40 u32 500\nc 80 u32 500", 6, 0) == [1000, 500, 500]
+}
+
+test "on a crowded port the fastest variables lose samples, in equal shares" {
+  list = "a 0 u32 1000\nb 40 u32 1000\nc 80 u32 1000\nd 120 u32 50\ne 160 u32 2"
+  expect kept_in_a_second(list, 3, 0) == [316, 316, 316, 50, 2]
+}
+
+test "retries make up for discarded values" {
+  variables = watch_list.parse("a 4 f64 20 0")
+  (_, readings) = run(variables, Link { allowance: 12, setup: 2 }, 1000, 8)
+  expect readings.count(reading => reading.level is none) > 10
+  expect periods_kept(readings, 0, 20_000).size == 20
+}
+
+test "a variable that's always discarded takes no samples from the others" {
+  list = "hopeless 4 f64 100 0\nfast 400 u32 1000\nslow 800 u32 300"
+  expect kept_in_a_second(list, 12, 1_000_000) == [0, 1000, 300]
+}
