@@ -1,9 +1,12 @@
 // The command line of `scope`, which plots a running robot controller's variables.
 import cli
 import io
-import ./debug_port { Allowance, Link }
+import ./debug_port { Allowance, DebugPort, Link }
 import ./plan
+import ./probe { Probe }
+import ./rate { Tick }
 import ./report
+import ./scope { Scope }
 import ./watch_list { Variable }
 
 // Plots a simulated robot controller's variables through its slow debug port. A watch list has a
@@ -16,10 +19,21 @@ data Options {
 } where setup < words, "--words has to be more than --setup"
 
 type Command =
-  | map                               // print the controller's variables as a watch list
-  | plan(watch_list: cli.FileOrDash)  // show how the variables would be read
+  | map                                     // print the controller's variables as a watch list
+  | plan(watch_list: cli.FileOrDash)        // show how the variables would be read
+  | plot(watch_list: cli.FileOrDash, Plot)  // watch the variables, and show what was read
+
+data Plot {
+  length: Length = 3s,  // how long to watch, in the controller's time
+  seed: u64 = 1,        // picks the controller's noise
+}
+
+type Length = Duration
+  where 1ms <= it <= 87_600h and it.micros() % 1000 == 0,
+    "has to be whole milliseconds, from 1ms to ten years"
 
 Options is cli.Cli { command as "COMMAND" }
+Plot is cli.Cli { length as "--for TIME" }
 
 type Failure = unreadable(io.Error) | bad_line(watch_list.BadLine) | no_variables
 
@@ -33,11 +47,20 @@ fn load(file: cli.FileOrDash) -> List<Variable> {
   variables
 }
 
+fn ticks_in(length: Length) -> Tick { Tick(length.ms()) }
+
+fn watch(variables: [Variable], link: Link, plot: Plot) -> Text {
+  var scope = Scope.new(variables, link)
+  with DebugPort = Probe.new(link, plot.seed) { scope.run_until(ticks_in(plot.length)) }
+  report.rates_table(scope)
+}
+
 fn run(options: Options) -> Text {
   link = Link { allowance: options.words, setup: options.setup }
   match options.command {
     :map => report.memory_map()
     :plan(file) => report.plan_table(plan.plan(load(file), link), link)
+    :plot(file, plot) => watch(load(file), link, plot)
   }
 }
 

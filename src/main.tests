@@ -31,6 +31,32 @@ test "plan shows the bursts and what they cost" with scenarios {
   })
 }
 
+test "plot reports the rate that each variable got" with scenarios {
+  with_tool(() => {
+    list = "a 0x2004 i16 1000\nb 0x1034 f32 1000\nc 0x4010 u8 20\nd 0x400c u32 0.001"
+    expected = """
+      variable  wanted Hz  achieved Hz  kept  missed  discarded
+      a              1000          490    98     102          0
+      b              1000          490    98     102          0
+      c                20           20     4       0          0
+      d             0.001            -     0       0          0
+
+      In 200 ticks, the port carried 600 of the 600 words that it allows.
+
+      """
+    expect run_command("plot - --words 3 --for 200ms", input: list).stdout.ends_with(expected)
+  })
+}
+
+test "a length of time has to be whole ticks" with scenarios {
+  with_tool(() => {
+    for length in ["0s", "1500us", "87601h"] {
+      expect run_command("plot arm --for {length}")
+        == refusal("scope: --for: has to be whole milliseconds, from 1ms to ten years (see --help)")
+    }
+  })
+}
+
 test "the map is a watch list" with scenarios {
   with_tool(() => {
     map = run_command("map").stdout

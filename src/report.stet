@@ -5,6 +5,7 @@ import ./memory { Word, address_text, word_bytes }
 import ./plan
 import ./rate { hertz_text, one_hertz, ticks_per_second }
 import ./read as reads { Read }
+import ./scope { Scope }
 import ./symbols { Symbol }
 
 // Lists the controller's variables as a watch list, for the user to cut down.
@@ -51,4 +52,26 @@ fn bursts_text(words: [Word]) -> Text {
   }
 
   bursts.join(" ")
+}
+
+pub fn rates_table(scope: Scope) -> Text {
+  now = scope.now()
+  var rows: List<List<Text>> = [
+    ["variable", "wanted Hz", "achieved Hz", "kept", "missed", "discarded"],
+  ]
+  for channel in scope.channels {
+    tally = channel.tally
+    rows.push([
+      channel.variable.name,
+      hertz_text(tally.rate),
+      tally.achieved(now).map(achieved => hertz_text(achieved)) else "-",
+      "{tally.kept}",
+      "{tally.missed(now)}",
+      "{tally.discarded}",
+    ])
+  }
+
+  table_text = unicode.format_table(rows, [:left, :right, :right, :right, :right, :right])
+  allowed = scope.sampler.packet.link.allowance * now
+  "{table_text}\nIn {now} ticks, the port carried {scope.sampler.words_carried} of the {allowed} words that it allows.\n"
 }
