@@ -1,0 +1,98 @@
+// Draws a strip chart in Braille characters, each of which is 2 dots wide and 4 high.
+import ./strip { Mark }
+import ./value { Kind, Level }
+
+pub const dots_across = 2
+const dots_down = 4
+
+// The bit of each dot in a Braille character, by its column and then its row.
+const dot_bits: [[u8; dots_down]; dots_across] = [[1, 2, 4, 64], [8, 16, 32, 128]]
+
+pub type Height = Int where 1 <= it <= 1000, "has to be from 1 to 1000"
+
+// Returns `height` lines of trace, with the scale on their right, and then the baseline.
+pub fn draw(marks: [Mark], kind: Kind, height: Height) -> List<Text> {
+  require marks.size % dots_across == 0
+
+  width = marks.size / dots_across
+  var cells = List.filled(height, List.filled(width, u8(0))), labels = List<Text>()
+  labels.grow_to(height, "")
+  if scale_for(marks, kind, height) is some(scale) {
+    add_trace(edit cells, marks, scale)
+    (low, high) = (kind.text_of(scale.low), kind.text_of(scale.high))
+    labels[0] = " {high}"
+    labels[height - 1] = if height == 1 { " {low} to {high}" } else { " {low}" }
+  }
+
+  var lines = List<Text>()
+  for row in 0..height { lines.push("│{braille(cells[row])}│{labels[row]}") }
+  lines.push("└{baseline(marks)}┘")
+  lines
+}
+
+type Scale { kind: Kind, low: Level, high: Level, dots: Size }
+
+// Returns the scale that just fits the marks, or none if they have no levels.
+fn scale_for(marks: [Mark], kind: Kind, height: Height) -> Scale? {
+  low = try marks.filter_map(mark => mark.levels?.low).min()
+  high = try marks.filter_map(mark => mark.levels?.high).max()
+  Scale { kind, low, high, dots: height * dots_down }
+}
+
+// Returns a level's row of dots, counting from the top.
+fn Scale.row_of(self, level: Level) -> Int {
+  from_top = (1.0 - @kind.fraction(level, @low, @high)) * F64(@dots - 1)
+  from_top.round().to_int() else panic("a finite level is on the scale")
+}
+
+fn add_trace(edit cells: [List<u8>], marks: [Mark], scale: Scale) {
+  for column, mark in marks {
+    levels = mark.levels else continue
+    var top = scale.row_of(levels.high), bottom = scale.row_of(levels.low)
+
+    // The line is joined to the column before, but never across a sample that isn't drawn.
+    if marks.get(column - 1) is some(before) and before.levels is some(earlier) {
+      if is_whole(before) and is_whole(mark) {
+        top = min(top, scale.row_of(earlier.last) + 1)
+        bottom = max(bottom, scale.row_of(earlier.last) - 1)
+      }
+    }
+
+    for row in top..=bottom {
+      cells[row / dots_down][column / dots_across] |= dot_bits[column % dots_across][row
+        % dots_down]
+    }
+  }
+}
+
+fn is_whole(mark: Mark) -> Bool { not mark.has_miss and not mark.has_non_finite }
+
+fn braille(cells: [u8]) -> Text {
+  var line = ""
+  for dots in cells {
+    line.push_char(
+      if dots == 0 { ' ' } else { Char.of(0x2800 + u32(dots)) else panic("it's Braille") }
+    )
+  }
+
+  line
+}
+
+fn baseline(marks: [Mark]) -> Text {
+  var line = ""
+  for at in 0..marks.size by dots_across {
+    line.push_char(baseline_under(marks[at], marks[at + 1]))
+  }
+
+  line
+}
+
+fn baseline_under(left: Mark, right: Mark) -> Char {
+  // The baseline has a gap wherever a sample was missed, and nowhere else.
+  claim (result == ' ') == (left.has_miss or right.has_miss)
+
+  both = left.followed_by(right)
+  if both.has_miss { return ' ' }
+  if both.has_non_finite { return '!' }
+  if both.levels is none { '·' } else { '─' }
+}
