@@ -1,12 +1,14 @@
 // The command line of `scope`, which plots a running robot controller's variables.
 import cli
 import io
+import ./chart { Height }
 import ./debug_port { Allowance, DebugPort, Link }
 import ./plan
 import ./probe { Probe }
 import ./rate { Tick }
 import ./report
 import ./scope { Scope }
+import ./strip { Axis }
 import ./watch_list { Variable }
 
 // Plots a simulated robot controller's variables through its slow debug port. A watch list has a
@@ -21,12 +23,17 @@ data Options {
 type Command =
   | map                                     // print the controller's variables as a watch list
   | plan(watch_list: cli.FileOrDash)        // show how the variables would be read
-  | plot(watch_list: cli.FileOrDash, Plot)  // watch the variables, and show what was read
+  | plot(watch_list: cli.FileOrDash, Plot)  // watch the variables, and chart them
 
 data Plot {
   length: Length = 3s,  // how long to watch, in the controller's time
   seed: u64 = 1,        // picks the controller's noise
+  window: Length?,      // chart only this much of the end
+  width: Width = 64,    // how many characters wide each chart is
+  height: Height = 4,   // how many lines high
 }
+
+type Width = Int where 1 <= it <= 10_000, "has to be from 1 to 10000"
 
 type Length = Duration
   where 1ms <= it <= 87_600h and it.micros() % 1000 == 0,
@@ -50,9 +57,10 @@ fn load(file: cli.FileOrDash) -> List<Variable> {
 fn ticks_in(length: Length) -> Tick { Tick(length.ms()) }
 
 fn watch(variables: [Variable], link: Link, plot: Plot) -> Text {
-  var scope = Scope.new(variables, link)
+  window = ticks_in(plot.window else plot.length)
+  var scope = Scope.new(variables, link, Axis { window, columns: plot.width * chart.dots_across })
   with DebugPort = Probe.new(link, plot.seed) { scope.run_until(ticks_in(plot.length)) }
-  report.rates_table(scope)
+  report.summary(scope, plot.height)
 }
 
 fn run(options: Options) -> Text {

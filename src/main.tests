@@ -48,6 +48,44 @@ test "plot reports the rate that each variable got" with scenarios {
   })
 }
 
+test "plot draws a chart for each variable" with scenarios {
+  with_tool(() => {
+    expected = """
+      base = 29.9832  (50 of 50 Hz)
+      │⠤⣄               ⢀⡴⠋⠉⠉⠉⠉⠉⠉⠙⠒⠦⠤│ 62.0454
+      │  ⠙⠦⣄⣀⣀⣀⣀⣀⣀⣀⣀⣀⣀⣀⡴⠋            │ -46.4572
+      └──────────────────────────────┘
+      shoulder = 4.98711  (50 of 50 Hz)
+      │      ⢀⡠⠖⠋⠉⠳⣄         ⣀⡤⠖⠒⠦⡀  │ 45.4781
+      │⣀⣠⠤⠒⠊⠉⠉      ⠑⠦⠤⠤⠤⠔⠒⠒⠊⠁    ⠈⠢⣄│ 4.98711
+      └──────────────────────────────┘
+      gripper = 0  (12.5 of 12.5 Hz)
+      │          ⡏⠉⠉⠉⠉⠉⠉⠉⠉⠉⠉⠉⠉⠉⠉⢱    │ 1
+      │⣀⣀⣀⣀⣀⣀⣀⣀⣀⣀⠇              ⢸⣀⣀⣀⣀│ 0
+      └──────────────────────────────┘
+      0s                            3s
+      """
+    expect run_command("plot arm --width 30 --height 2").stdout.starts_with(expected)
+  })
+}
+
+test "a window shows the end of the run, and a value that's always discarded isn't drawn"
+    with scenarios {
+  with_tool(() => {
+    expected = """
+      base = ?  (0 of 50 Hz)
+      │          │
+      └          ┘
+      900ms     1s
+
+      """
+    arguments = "plot - --words 3 --for 1s --window 100ms --width 10 --height 1"
+
+    // On this port the read takes longer than the drives' cycle, so their counter always changes.
+    expect run_command(arguments, input: "base 0x2004 u64 50 0x2000").stdout.starts_with(expected)
+  })
+}
+
 test "a length of time has to be whole ticks" with scenarios {
   with_tool(() => {
     for length in ["0s", "1500us", "87601h"] {

@@ -1,12 +1,14 @@
-// The tables that the commands print.
+// The text that the commands print.
 import unicode
+import ./chart { Height }
 import ./debug_port { Link }
 import ./memory { Word, address_text, word_bytes }
 import ./plan
-import ./rate { hertz_text, one_hertz, ticks_per_second }
+import ./rate { Tick, hertz_text, one_hertz, ticks_per_second }
 import ./read as reads { Read }
 import ./scope { Scope }
 import ./symbols { Symbol }
+import ./tally { Tally }
 
 // Lists the controller's variables as a watch list, for the user to cut down.
 pub fn memory_map() -> Text {
@@ -54,7 +56,37 @@ fn bursts_text(words: [Word]) -> Text {
   bursts.join(" ")
 }
 
-pub fn rates_table(scope: Scope) -> Text {
+// Returns each variable's title and chart, and then the time axis that they share.
+pub fn charts(scope: Scope, height: Height) -> List<Text> {
+  now = scope.now()
+  var lines = List<Text>()
+  for channel in scope.channels {
+    (variable, tally) = (channel.variable, channel.tally)
+    latest = tally.latest.map(level => variable.kind.text_of(level)) else "?"
+    rates = "{achieved_text(tally, now)} of {hertz_text(tally.rate)} Hz"
+    lines.push("{variable.name} = {latest}  ({rates})")
+    lines.append(chart.draw(channel.strip.columns(now), variable.kind, height))
+  }
+
+  end = max(now, scope.axis.window)
+  from = "{Duration.from_ms(end - scope.axis.window)} "
+  to = "{Duration.from_ms(end)}"
+  lines.push(from.pad_end(max(scope.axis.columns / chart.dots_across + 2 - to.size, 0)) + to)
+  lines
+}
+
+pub const legend = "Under each chart: ─ all kept, a gap if any were missed, ! not finite, · not yet"
+
+fn achieved_text(tally: Tally, now: Tick) -> Text {
+  tally.achieved(now).map(achieved => hertz_text(achieved)) else "-"
+}
+
+// All that there is to say when the watching has ended.
+pub fn summary(scope: Scope, height: Height) -> Text {
+  "{charts(scope, height).join("\n")}\n{legend}\n\n{rates_table(scope)}"
+}
+
+fn rates_table(scope: Scope) -> Text {
   now = scope.now()
   var rows: List<List<Text>> = [
     ["variable", "wanted Hz", "achieved Hz", "kept", "missed", "discarded"],
@@ -64,7 +96,7 @@ pub fn rates_table(scope: Scope) -> Text {
     rows.push([
       channel.variable.name,
       hertz_text(tally.rate),
-      tally.achieved(now).map(achieved => hertz_text(achieved)) else "-",
+      achieved_text(tally, now),
       "{tally.kept}",
       "{tally.missed(now)}",
       "{tally.discarded}",

@@ -2,7 +2,8 @@
 //
 // Each read is made once in each of its periods, earliest deadline first. One that doesn't fit goes
 // on at the start of the next tick, ahead of the others, since a pause would invite an update. One
-// that's overdue keeps its deadline, so it can't starve. Retries use only what's left.
+// that's overdue keeps its deadline, so it can't starve. A retry starts only if no other read
+// is ready.
 import ./debug_port { Link, Packet }
 import ./plan
 import ./rate { Rate, Tick, every_tick, period_end }
