@@ -1,8 +1,11 @@
 // The command line of `scope`, which plots a running robot controller's variables.
 import cli
 import io
+import system
+import terminal
 import ./chart { Height }
 import ./debug_port { Allowance, DebugPort, Link }
+import ./live
 import ./plan
 import ./probe { Probe }
 import ./rate { Tick }
@@ -26,23 +29,32 @@ type Command =
   | plot(watch_list: cli.FileOrDash, Plot)  // watch the variables, and chart them
 
 data Plot {
-  length: Length = 3s,  // how long to watch, in the controller's time
-  seed: u64 = 1,        // picks the controller's noise
-  window: Length?,      // chart only this much of the end
-  width: Width = 64,    // how many characters wide each chart is
-  height: Height = 4,   // how many lines high
+  live: Bool,          // run in real time, and draw the charts as they grow
+  length: Length?,     // how long to watch: 3s by default, or with --live until you press q
+  seed: u64 = 1,       // picks the controller's noise
+  window: Length?,     // chart only this much of the end: all by default, or with --live 3s
+  width: Width = 64,   // how many characters wide each chart is
+  height: Height = 4,  // how many lines high
 }
+
+const default_length = 3s
+const longest = 87_600h
 
 type Width = Int where 1 <= it <= 10_000, "has to be from 1 to 10000"
 
 type Length = Duration
-  where 1ms <= it <= 87_600h and it.micros() % 1000 == 0,
+  where 1ms <= it <= longest and it.micros() % 1000 == 0,
     "has to be whole milliseconds, from 1ms to ten years"
 
 Options is cli.Cli { command as "COMMAND" }
 Plot is cli.Cli { length as "--for TIME" }
 
-type Failure = unreadable(io.Error) | bad_line(watch_list.BadLine) | no_variables
+type Failure =
+  | unreadable(io.Error)
+  | bad_line(watch_list.BadLine)
+  | no_variables
+  | no_terminal
+  | broken_terminal(system.FsError)
 
 fn load(file: cli.FileOrDash) -> List<Variable> {
   bytes = io.reader_or_stdin(file.path()).read_all() catch e { fail Failure.unreadable(e) }
@@ -57,10 +69,30 @@ fn load(file: cli.FileOrDash) -> List<Variable> {
 fn ticks_in(length: Length) -> Tick { Tick(length.ms()) }
 
 fn watch(variables: [Variable], link: Link, plot: Plot) -> Text {
-  window = ticks_in(plot.window else plot.length)
-  var scope = Scope.new(variables, link, Axis { window, columns: plot.width * chart.dots_across })
-  with DebugPort = Probe.new(link, plot.seed) { scope.run_until(ticks_in(plot.length)) }
+  length = plot.length else if plot.live { longest } else { default_length }
+  window = plot.window else if plot.live { min(length, default_length) } else { length }
+  axis = Axis { window: ticks_in(window), columns: plot.width * chart.dots_across }
+  var scope = Scope.new(variables, link, axis)
+  with DebugPort = Probe.new(link, plot.seed) {
+    if plot.live {
+      watch_live(edit scope, ticks_in(length), plot.height)
+    } else {
+      scope.run_until(ticks_in(length))
+    }
+  }
+
   report.summary(scope, plot.height)
+}
+
+fn watch_live(edit scope: Scope, end: Tick, height: Height) {
+  received = live.show(edit scope, end, height) catch e {
+    fail match e {
+      terminal.NoTerminal(_) => Failure.no_terminal
+      system.FsError(reason) => Failure.broken_terminal(reason)
+    }
+  }
+
+  if received is some(signal) { Signals.exit_with_signal(signal) }
 }
 
 fn run(options: Options) -> Text {
@@ -79,6 +111,8 @@ fn main() -> u8 {
       :unreadable(e) => io.report(2, "scope: {e}")
       :bad_line(line) => io.report(2, "scope: line {line.number}: {line.problem.message}")
       :no_variables => io.report(2, "scope: the watch list has no variables")
+      :no_terminal => io.report(2, "scope: --live needs a terminal")
+      :broken_terminal(reason) => io.report(2, "scope: can't use the terminal: {reason}")
     }
   }
 

@@ -1,5 +1,7 @@
 // These tests run the real main on a simulated machine.
-import server/scenarios { CommandResult, run_command, start_command }
+import tasks
+import extra/tui
+import server/scenarios { CommandResult, HostProcess, becomes_true, run_command, start_command }
 
 const arm_list = """
   # Two joints and the gripper
@@ -125,5 +127,53 @@ test "a reader that goes away ends the tool with 141" with scenarios {
     process = start_command("map")
     process.close_output()
     expect process.wait_for_exit(1m) == 141
+  })
+}
+
+fn screen(process: HostProcess, columns: Int = 80, rows: Int = 24) -> Text {
+  var pane = tui.Pane.new(columns, rows, 0)
+  _ = pane.push(process.terminal_output().bytes)
+  pane.frame(0).text()
+}
+
+test "live charts grow in real time, until q prints the summary" with scenarios {
+  with_tool(() => {
+    process = start_command("plot arm --live", has_terminal: true)
+    _ = tasks.sleep(1200ms)
+    expect screen(process).contains("gripper = 1  (12.5 of 12.5 Hz)")
+    expect screen(process).contains("──··") and screen(process).contains("q quits")
+
+    process.type_text("q")
+    expect process.wait_for_exit(1s) == 0
+    expect process.terminal_output().contains("achieved Hz")
+  })
+}
+
+test "a live run ends with the same summary as any other" with scenarios {
+  with_tool(() => {
+    summary = run_command("plot arm --for 330ms").stdout
+    process = start_command("plot arm --for 330ms --live", has_terminal: true)
+    expect process.wait_for_exit(1s) == 0
+    expect process.terminal_output().replace("\r\n", "\n").ends_with(summary)
+  })
+}
+
+test "live charts are cut to fit a small terminal" with scenarios {
+  with_tool(() => {
+    process = start_command("plot arm --live", has_terminal: true)
+    process.resize(50, 6)
+    expect becomes_true(1s, () => screen(process, 50, 6).contains("the charts that don't fit"))
+    expect screen(process, 50, 6).starts_with("base = ")
+
+    process.resize(1, 1)
+    _ = tasks.sleep(200ms)
+    process.type_bytes([3])
+    expect process.wait_for_exit(1s) == 0
+  })
+}
+
+test "live charts need a terminal" with scenarios {
+  with_tool(() => {
+    expect run_command("plot arm --live") == refusal("scope: --live needs a terminal")
   })
 }

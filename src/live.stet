@@ -1,0 +1,62 @@
+// Shows the charts on the terminal as they're made, with the controller running in real time.
+import tasks
+import terminal
+import unicode
+import unix
+import ./chart { Height }
+import ./rate { Tick, ticks_per_second }
+import ./report
+import ./scope { Scope }
+
+const frame_time = 50ms
+const control_c = 3
+const go_home = "\u{1b}[H"
+const erase_line_end = "\u{1b}[K"
+const erase_below = "\u{1b}[J"
+
+// Watches until the tick `end`, or until the user quits. Returns the signal that stopped it, if
+// any.
+pub fn show(edit scope: Scope, end: Tick, height: Height) -> unix.SignalKind? {
+  (_, signal) = terminal.full_screen(1s, screen => {
+    tasks.cancel_when(() => animate(edit scope, end, height, screen), wait_for_quit)
+  })
+
+  signal
+}
+
+fn wait_for_quit() {
+  while Stdin.read(64) is :ok(keys) {
+    if keys.has('q') or keys.has(control_c) { return }
+  }
+}
+
+fn animate(edit scope: Scope, end: Tick, height: Height, screen: terminal.Screen) {
+  start = Clock.monotonic()
+  while scope.now() < end and tasks.sleep(frame_time) is :woke {
+    // If it falls behind, it catches up a second at a time, so that keys still work.
+    due = min((Clock.monotonic() - start).ms(), scope.now() + ticks_per_second)
+    scope.run_until(min(due, end))
+    (columns, rows) = screen.size()
+    Stdout.write(frame(scope, height, columns, rows))
+    _ = Stdout.flush()
+  }
+}
+
+// Returns the text that redraws the screen. Charts are made lower to fit, and then cut off.
+fn frame(scope: Scope, height: Height, columns: Int, rows: Int) -> Text {
+  // A chart also has a title and a baseline, and the screen has the time axis and a status line.
+  fitting = (rows - 2) / scope.channels.size - 2
+  var lines = report.charts(scope, fitting.clamp(1, height))
+  status = if lines.size < rows {
+    "q quits"
+  } else {
+    "q quits, and prints the charts that don't fit"
+  }
+
+  lines.truncate(max(rows - 1, 0))
+  lines.push(status)
+
+  // The last column is left empty, since erasing from there would take its character too.
+  cut = lines.map(line => unicode.truncate(line, max(columns - 1, 0), ""))
+  go_home + cut.join(erase_line_end + "\r\n") + erase_below
+}
