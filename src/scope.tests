@@ -1,0 +1,66 @@
+// These tests watch the simulated controller itself, through its real port.
+import ./controller { Controller }
+import ./debug_port { DebugPort }
+import ./probe { Probe }
+
+const link = Link { allowance: 12, setup: 2 }
+const ticks = 400
+
+// The first joint's angle, and the servo's update counter, are at these words.
+const counter = 0x400
+const angle = 0x401
+
+// Every angle that the controller publishes, found by looking at a twin between all of its stores.
+fn published_angles(seed: u64) -> Set<u64> {
+  var twin = Controller.new(seed), angles = Set<u64>()
+  for micros in 0..=ticks * 1000 by 10 {
+    twin.run_until(micros)
+    if twin.word(counter) % 2 == 0 {
+      bits = (u64(twin.word(angle + 1)) << 32) | u64(twin.word(angle))
+      angles.add(F64.from_bits(bits).ordered_bits())
+    }
+  }
+
+  angles
+}
+
+fn readings_of(list: Str, seed: u64) -> List<Reading> {
+  var sampler = Sampler.new(watch_list.parse(list), link), readings = List<Reading>()
+  with DebugPort = Probe.new(link, seed) {
+    for _ in 0..ticks { sampler.tick(edit readings) }
+  }
+
+  readings
+}
+
+test "only whole values are kept, where without the counter some would be torn" {
+  seed = u64(each(1, 2, 3))
+  published = published_angles(seed)
+  checked = readings_of("a 0x1004 f64 1000 0x1000", seed).filter_map(reading => reading.level)
+  expect ticks / 2 < checked.size < ticks
+  expect checked.all(level => published.has(level))
+
+  // This "counter" is a word that never changes.
+  unchecked = readings_of("a 0x1004 f64 1000 0", seed).filter_map(reading => reading.level)
+  expect unchecked.size == ticks and unchecked.any(level => not published.has(level))
+}
+
+test "the chart's gaps are just the samples that the tally missed" {
+  variables =
+    watch_list.parse("a 0x1004 f64 1000 0x1000\nb 0x2004 i16 1000\nc 0x3004 f64 1000 0x3000")
+  var scope = Scope.new(variables, link, Axis { window: ticks, columns: ticks })
+  with DebugPort = Probe.new(link, 1) { scope.run_until(ticks) }
+  for channel in scope.channels {
+    marks = channel.strip.columns(ticks)
+    expect 0 < channel.tally.missed(ticks) < ticks
+    expect marks.count(mark => mark.has_miss) == channel.tally.missed(ticks)
+    expect marks.count(mark => mark.levels is not none) == channel.tally.kept
+  }
+}
+
+test "a value that's not finite counts as kept, and stays off the scale" {
+  variable = watch_list.parse("a 0 f32 1000")[0]
+  var channel = copy Scope.new([variable], link, Axis { window: 1, columns: 1 }).channels[0]
+  channel.record(Reading { index: 0, tick: 0, level: variable.kind.level(0x7fc0_0000) })
+  expect channel.tally.kept == 1 and channel.strip.columns(1) == [Mark { has_non_finite: true }]
+}
