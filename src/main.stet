@@ -10,9 +10,13 @@ import ./plan
 import ./probe { Probe }
 import ./rate { Tick }
 import ./report
+import ./sampler { Sampler }
 import ./scope { Scope }
 import ./strip { Axis }
 import ./watch_list { Variable }
+
+// The port is used nowhere but in the one function that's proved to keep to its allowance.
+claim never uses DebugPort.transfer except [Sampler.tick]
 
 // Plots a simulated robot controller's variables through its slow debug port. A watch list has a
 // line for each variable: NAME ADDRESS TYPE HERTZ, and for one that lies in more than one 32-bit
