@@ -23,6 +23,13 @@ mv out everything
 expect_exit 0 "$PROGRAM" plan - < everything
 expect_text out "of the port's 12000 words a second"
 
+expect_exit 0 "$PROGRAM" plot everything
+expect_text out 'angle[0] = '
+expect_text out 'of the 36000 words that it allows'
+
+expect_exit 2 "$PROGRAM" plot everything --live
+expect_text err 'needs a terminal'
+
 expect_exit 2 "$PROGRAM" plan missing
 expect_text err 'no such file or folder'
 

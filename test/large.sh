@@ -1,0 +1,17 @@
+#!/bin/sh
+# Runs the built program on a variable for every word of memory, and for an hour of ticks.
+set -eu
+
+awk 'BEGIN { for (at = 0; at < 65536; at += 4) print "v" at, at, "u32", 50 }' > everything
+
+# These 16,384 words fit in a period of the widest port, so nothing may be missed.
+"$PROGRAM" plot everything --words 1000 --for 1s --width 8 --height 1 > out
+test "$(grep -cE '^v[0-9]+ +50 +50 +50 +0 +0$' out)" = 16384
+
+# The default port can't keep up, but every variable gets a turn.
+"$PROGRAM" plot everything --for 5s --width 8 --height 1 > out
+test "$(grep -cE '^v[0-9]+ +50 +[0-9.]+ +[1-9][0-9]* ' out)" = 16384
+
+echo 'uptime 0x4004 u64 100 0x4000' | "$PROGRAM" plot - --for 1h > out
+grep -q '^uptime = 35999[0-9]\{8\} ' out
+grep -qE '^uptime +100 +100 +360000 +0 +[1-9]' out
