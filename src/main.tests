@@ -33,6 +33,14 @@ test "plan shows the bursts and what they cost" with scenarios {
   })
 }
 
+test "plan warns of a port that's nearly full" with scenarios {
+  with_tool(() => {
+    expect run_command("plan - --words 4", input: "a 0 u8 1000").stdout
+      .ends_with("That leaves little room, so samples may be missed.\n")
+    expect run_command("plan - --words 5", input: "a 0 u8 1000").stdout.ends_with("a second.\n")
+  })
+}
+
 test "plot reports the rate that each variable got" with scenarios {
   with_tool(() => {
     list = "a 0x2004 i16 1000\nb 0x1034 f32 1000\nc 0x4010 u8 20\nd 0x400c u32 0.001"

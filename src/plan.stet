@@ -5,7 +5,7 @@
 // a longer one is likelier to meet an update, and keeps the others waiting.
 import ./debug_port { Link }
 import ./memory { Word }
-import ./rate { Rate }
+import ./rate { Rate, every_tick }
 import ./read as reads { Member, Read }
 import ./watch_list { Variable }
 
@@ -31,6 +31,11 @@ pub fn plan(variables: [Variable], link: Link) -> List<Read> {
 // Returns the words that the reads take in a thousand seconds, before any split or retry.
 pub fn load(planned: [Read], link: Link) -> Size {
   Size(planned.sum(read => read.rate * reads.cost(read.words, link.setup)))
+}
+
+// Whether the port may be too slow for the reads. Splitting one can waste a setup in each tick.
+pub fn is_crowded(planned: [Read], link: Link) -> Bool {
+  load(planned, link) > (link.allowance - link.setup) * every_tick
 }
 
 fn Planner.add(edit self, index: Size, variable: Variable) {

@@ -40,7 +40,12 @@ pub fn plan_table(planned: [Read], link: Link) -> Text {
   capacity = link.allowance * ticks_per_second
   var text = unicode.format_table(rows, [:right, :right])
   text.add("\nThe reads need {hertz_text(needed)} of the port's {capacity} words a second.\n")
-  if needed > capacity * one_hertz { text.add("That's too many, so samples will be missed.\n") }
+  if needed > capacity * one_hertz {
+    text.add("That's too many, so samples will be missed.\n")
+  } else if plan.is_crowded(planned, link) {
+    text.add("That leaves little room, so samples may be missed.\n")
+  }
+
   text
 }
 

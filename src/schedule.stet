@@ -33,8 +33,7 @@ pub type Schedule {
 fn is_urgent(rate: Rate) -> Bool { 2 * rate > every_tick }
 
 pub fn Schedule.new(planned: [Read], link: Link) -> Schedule {
-  // Splitting a read between two ticks can waste a setup in each tick.
-  is_crowded = plan.load(planned, link) > (link.allowance - link.setup) * every_tick
+  is_crowded = plan.is_crowded(planned, link)
   var schedule = Schedule { is_crowded, reserve: 0, jobs: [] }
   for index, read in planned {
     cost = reads.cost(read.words, link.setup)
