@@ -180,6 +180,16 @@ test "live charts are cut to fit a small terminal" with scenarios {
   })
 }
 
+test "a signal ends a live run, and gives the screen back" with scenarios {
+  with_tool(() => {
+    process = start_command("plot arm --live", has_terminal: true)
+    _ = tasks.sleep(200ms)
+    process.signal(:term)
+    expect process.wait_for_exit(1s) == 143
+    expect process.terminal_output().contains("\u{1b}[?1049l")
+  })
+}
+
 test "live charts need a terminal" with scenarios {
   with_tool(() => {
     expect run_command("plot arm --live") == refusal("scope: --live needs a terminal")
