@@ -43,6 +43,10 @@ pub fn Packet.clear(edit self) {
 pub fn Packet.add(edit self, word: Word) -> Bool {
   claim @link == old @link
   claim if (old self).room() > @link.setup { result }
+  claim if result {
+    @bursts.last() is some(last) and last.first + last.count - 1 == word
+  }
+
   claim if not result { @bursts == old @bursts }
 
   if @bursts.last() is some(last) and last.first + last.count == word {

@@ -29,7 +29,12 @@ pub fn Tally.discard(edit self) {
 }
 
 // The periods that have ended or have a value. One that's still open hasn't been missed yet.
-pub fn Tally.wanted(self, now: Tick) -> Size { max(period_at(@rate, now), @next_period) }
+pub fn Tally.wanted(self, now: Tick) -> Size {
+  claim result >= @next_period and (result + 1) * rates.every_tick > now * @rate
+  claim result == @next_period or result * rates.every_tick <= now * @rate
+
+  max(period_at(@rate, now), @next_period)
+}
 
 pub fn Tally.missed(self, now: Tick) -> Size { @wanted(now) - @kept }
 
@@ -40,6 +45,11 @@ pub fn Tally.achieved(self, now: Tick) -> Size? {
   claim (result is none) == (@wanted(now) == 0)
   claim if result is some(achieved) {
     achieved <= @rate and (achieved == @rate) == (@missed(now) == 0)
+  }
+
+  // It never overstates the values that were kept, and is within a thousandth of a hertz of them.
+  claim if result is some(achieved) {
+    achieved * @wanted(now) <= @kept * @rate < (achieved + 1) * @wanted(now)
   }
 
   if @wanted(now) == 0 { return none }
