@@ -10,6 +10,12 @@ const arm_list = """
   gripper   0x4011  u8   12.5
   """
 
+const current = "current 0x2004 i16 1000\n"
+const two_fast = current + "speed 0x1034 f32 1000\n"
+const two_angles = "base 0x1004 f64 10 0x1000\nshoulder 0x100c f64 10 0x1000\n"
+const three_angles = two_angles + "elbow 0x1014 f64 10 0x1000\n"
+const uptime = "uptime 0x4004 u64 10 0x4000\n"
+
 fn with_tool(scene: fn()) {
   scenarios.run(main, autostart: false, files: [("arm", arm_list)], scene)
 }
@@ -30,6 +36,56 @@ test "plan shows the bursts and what they cost" with scenarios {
     expect run_command("plan - --words 3", input: "a 0 u8 1000\nb 40 u8 1").stdout.ends_with(
       "3003 of the port's 3000 words a second.\nThat's too many, so samples will be missed.\n"
     )
+  })
+}
+
+test "wide values share a read wherever the fast variables leave room for it" with scenarios {
+  with_tool(() => {
+    alone = """
+      Hz  words  bursts             variables
+      10     12  0x1000+7 0x1000+1  base shoulder elbow
+
+      The reads need 120 of the port's 12000 words a second.
+
+      """
+    expect run_command("plan -", input: three_angles) == CommandResult { stdout: alone }
+
+    beside_one = """
+        Hz  words  bursts             variables
+      1000      3  0x2004+1           current
+        10     12  0x1000+7 0x1000+1  base shoulder elbow
+
+      The reads need 3120 of the port's 12000 words a second.
+
+      """
+    expect run_command("plan -", input: current + three_angles)
+      == CommandResult { stdout: beside_one }
+
+    beside_two = """
+        Hz  words  bursts                      variables
+      1000      3  0x1034+1                    speed
+      1000      3  0x2004+1                    current
+        11     10  0x1000+1 0x1014+2 0x1000+1  elbow
+        10     10  0x1000+5 0x1000+1           base shoulder
+        10      8  0x4000+3 0x4000+1           uptime
+
+      The reads need 6290 of the port's 12000 words a second.
+
+      """
+    list = two_fast + two_angles + "elbow 0x1014 f64 11 0x1000\n" + uptime
+    expect run_command("plan -", input: list) == CommandResult { stdout: beside_two }
+
+    on_a_wide_port = """
+        Hz  words  bursts             variables
+      1000      3  0x1034+1           speed
+      1000      3  0x2004+1           current
+        10     12  0x1000+7 0x1000+1  base shoulder elbow
+
+      The reads need 6120 of the port's 32000 words a second.
+
+      """
+    expect run_command("plan - --words 32", input: two_fast + three_angles)
+      == CommandResult { stdout: on_a_wide_port }
   })
 }
 
@@ -76,6 +132,31 @@ test "plot draws a chart for each variable" with scenarios {
       0s                            3s
       """
     expect run_command("plot arm --width 30 --height 2").stdout.starts_with(expected)
+  })
+}
+
+test "plot prints the charts, their legend and the rates" with scenarios {
+  with_tool(() => {
+    expected = """
+      a = 0  (1000 of 1000 Hz)
+      │⠤⠤⠤⠤⠤⠤⠤⠤⠤⠤│ 0 to 0
+      └──────────┘
+      b = 0  (1000 of 1000 Hz)
+      │⠤⠤⠤⠤⠤⠤⠤⠤⠤⠤│ 0 to 0
+      └──────────┘
+      0s      10ms
+      Under each chart: ─ all kept, a gap if any were missed, ! not finite, · not yet
+
+      variable  wanted Hz  achieved Hz  kept  missed  discarded
+      a              1000         1000    10       0          0
+      b              1000         1000    10       0          0
+
+      In 10 ticks, the port carried 60 of the 120 words that it allows.
+
+      """
+    list = "a 0x8000 u8 1000\nb 0x9000 u8 1000\n"
+    expect run_command("plot - --for 10ms --width 10 --height 1", input: list)
+      == CommandResult { stdout: expected }
   })
 }
 
@@ -193,5 +274,6 @@ test "a signal ends a live run, and gives the screen back" with scenarios {
 test "live charts need a terminal" with scenarios {
   with_tool(() => {
     expect run_command("plot arm --live") == refusal("scope: --live needs a terminal")
+    expect run_command("plot - --live", input: current) == refusal("scope: --live needs a terminal")
   })
 }
