@@ -58,6 +58,29 @@ test "the chart's gaps are just the samples that the tally missed" {
   }
 }
 
+// How many samples each variable in a watch list misses in two seconds.
+fn missed(list: Str, seed: u64 = 1) -> List<Size> {
+  var scope = Scope.new(watch_list.parse(list), link, Axis { window: 1, columns: 1 })
+  with DebugPort = Probe.new(link, seed) { scope.run_until(2000) }
+  scope.channels.map(channel => channel.tally.missed(scope.now()))
+}
+
+const two_fast = "current 0x2004 i16 1000\nspeed 0x1034 f32 1000\n"
+
+// The first values of the block that has its counter at `block`.
+fn doubles(block: Int, count: Size, hertz: Int) -> Text {
+  List.filled_by(count, index => "v {block + 4 + 8 * index} f64 {hertz} {block}\n").join("")
+}
+
+test "slow wide values beside two fast variables miss nothing on a half-idle port" {
+  slow = each(
+    doubles(0x1000, 3, 10) + "uptime 0x4004 u64 10 0x4000",
+    doubles(0x1000, 6, 10),
+    doubles(0x3000, 3, 10),
+  )
+  expect missed(two_fast + slow, u64(each(1..6))).sum() == 0
+}
+
 test "a value that's not finite counts as kept, and stays off the scale" {
   variable = watch_list.parse("a 0 f32 1000")[0]
   var channel = copy Scope.new([variable], link, Axis { window: 1, columns: 1 }).channels[0]
