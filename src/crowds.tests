@@ -12,6 +12,7 @@ pub type SmallSetup = Int where 0 <= it <= 3
 pub table Pace | rate: Rate {
   hz_1000      | 1_000_000
   hz_700       | 700_000
+  hz_500       | 500_000
   hz_300       | 300_000
   hz_100       | 100_000
   hz_70        | 70_000

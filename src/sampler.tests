@@ -141,6 +141,57 @@ test "no sample is missed if the port has room and nothing is discarded" (
   }
 }
 
+// Whether the variables fit if each is read alone. Those above 500 Hz have their words in every
+// tick, and each of the others goes in what's left of two ticks, where a cut may cost a setup.
+fn fit_separately(variables: [Variable], link: Link) -> Bool {
+  alone = variables.flat_map(variable => plan.plan([variable], link))
+  var spare: Int = link.allowance, load = 0
+  for read in alone {
+    load += read.rate * reads.cost(read.words, link.setup)
+    if read.rate > 500_000 { spare -= reads.cost(read.words, link.setup) }
+  }
+
+  for read in alone.filter(read => read.rate <= 500_000) {
+    halves = List.filled_by(read.words.size, cut => {
+      max(reads.cost(read.words[..cut], link.setup), reads.cost(read.words[cut..], link.setup))
+    })
+
+    if halves.all(longer => longer > spare) { return false }
+    if halves[0] > spare { load += read.rate * link.setup }
+  }
+
+  spare >= 0 and load <= link.allowance * 1_000_000
+}
+
+type Extra = Int where 0 <= it <= 3
+
+// A link that's only `extra` words wider than the variables need if each is read alone.
+fn tight_link(variables: [Variable], setup: SmallSetup, extra: Extra) -> Link {
+  for allowance in setup + 1..1000 - extra {
+    if fit_separately(variables, Link { allowance, setup }) {
+      return Link { allowance: allowance + extra, setup }
+    }
+  }
+
+  panic("these few variables fit in the widest link")
+}
+
+test "a 1000 Hz variable is read in every tick, if separate reads would leave room for it" (
+  fast: crowds.Wish,
+  wishes: Wishes,
+  setup: SmallSetup,
+  extra: Extra,
+  stride: Stride,
+) {
+  variables = crowds.variables_for([crowds.Wish { ..fast, pace: :hz_1000 }] + wishes)
+  (_, readings) = run(variables, tight_link(variables, setup, extra), 120, stride)
+  for index, variable in variables {
+    if variable.rate < 1_000_000 { continue }
+    ticks = readings.filter(reading => reading.index == index).map(reading => Int(reading.tick))
+    expect ticks == List.filled_by(120, tick => tick)
+  }
+}
+
 test "no variable starves, however slow the port" (
   wishes: Wishes,
   payload: SmallAllowance,
