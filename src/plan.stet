@@ -2,11 +2,13 @@
 //
 // It takes the variables fastest first. Each joins the nearby read where it adds the fewest words a
 // second, or starts its own if that's cheaper. A read stops growing at one tick's allowance, since
-// a longer one is likelier to meet an update, and keeps the others waiting.
+// a longer one is likelier to meet an update, and keeps the others waiting. If that plan leaves the
+// fast reads no room, it plans again, and merges only what can go between them.
 import ./debug_port { Link }
 import ./memory { Word }
 import ./rate { Rate, every_tick }
 import ./read as reads { Member, Read }
+import ./reserve as reserves { Reserve, is_urgent }
 import ./watch_list { Variable }
 
 // What a read fetches. `data` is in ascending order, and has only the words that hold variables.
@@ -19,10 +21,35 @@ type Draft { rate: Rate, shape: Shape, members: List<Size> }
 // likeliest to have the same rate as the next variable, so no others are worth trying.
 type Users { first: Size, latest: Size }
 
-type Planner { link: Link, drafts: List<Draft> = [], users: Map<Word, Users> = Map() }
+type Merging = freely | beside(Reserve) | not_at_all
+
+type Planner {
+  link: Link,
+  merging: Merging,
+  drafts: List<Draft> = [],
+  users: Map<Word, Users> = Map(),
+}
 
 pub fn plan(variables: [Variable], link: Link) -> List<Read> {
-  var order = List.filled_by(variables.size, index => Size(index)), planner = Planner { link }
+  cheapest = plan_by(:freely, variables, link)
+  is_hopeless = load(cheapest, link) > link.allowance * every_tick
+  if is_hopeless or reserves.has_room(cheapest, link) { return cheapest }
+
+  urgent = plan_by(:freely, variables.filter(variable => is_urgent(variable.rate)), link)
+  reserve = Reserve.new(urgent, link)
+  if urgent.is_empty() or reserve.is_full() { return cheapest }
+  for merging in [Merging.beside(reserve), :not_at_all] {
+    shorter = plan_by(merging, variables, link)
+    if reserves.idle_words(shorter, link) >= 0 { return shorter }
+  }
+
+  // Shorter reads would overload the port, so they'd leave no room either.
+  cheapest
+}
+
+fn plan_by(merging: Merging, variables: [Variable], link: Link) -> List<Read> {
+  var order = List.filled_by(variables.size, index => Size(index))
+  var planner = Planner { link, merging }
   order.sort_by(index => (-variables[index].rate, variables[index].address))
   for index in order { planner.add(index, variables[index]) }
   planner.drafts.map(draft => draft.finish(variables, link))
@@ -46,7 +73,8 @@ fn Planner.add(edit self, index: Size, variable: Variable) {
     if not draft.suits(variable) { continue }
     grown = draft.shape.with_variable(variable, @link)
     added_load = (grown.cost - draft.shape.cost) * draft.rate
-    if added_load < least_load and grown.cost <= max(@link.allowance, draft.shape.cost) {
+    is_short = grown.cost <= max(@link.allowance, draft.shape.cost)
+    if added_load < least_load and is_short and @may_merge(draft, variable, alone, grown) {
       (chosen, shape, least_load) = (candidate, grown, added_load)
     }
   }
@@ -60,6 +88,22 @@ fn Planner.add(edit self, index: Size, variable: Variable) {
 
   for word in variable.first_word()..=variable.last_word() { @note_use(word, chosen) }
   if variable.counter is some(counter) { @note_use(counter, chosen) }
+}
+
+// `alone` is the variable's own shape, and `grown` is the draft's with the variable in it.
+fn Planner.may_merge(self, draft: Draft, variable: Variable, alone: Shape, grown: Shape) -> Bool {
+  :beside(reserve) = @merging else return @merging is :freely
+
+  // A slower variable that lengthened an urgent read would take room from every tick.
+  if is_urgent(draft.rate) {
+    return is_urgent(variable.rate) or grown.cost == draft.shape.cost
+  }
+
+  shut_out = reserve.shut_out_by(grown.words(@link))
+  if shut_out > reserve.shut_out_by(draft.shape.words(@link)) { return false }
+
+  // A read that's too long isn't made again, so it's no place for a value that could be.
+  shut_out == 0 or variable.counter is none or reserve.shut_out_by(alone.words(@link)) > 0
 }
 
 fn Planner.note_use(edit self, word: Word, draft: Size) {
@@ -102,8 +146,10 @@ fn Shape.with_variable(self, variable: Variable, link: Link) -> Shape {
   Shape { counter, data, cost: reads.cost(reads.route(counter, data, link.setup), link.setup) }
 }
 
+fn Shape.words(self, link: Link) -> List<Word> { reads.route(@counter, @data, link.setup) }
+
 fn Draft.finish(self, variables: [Variable], link: Link) -> Read {
-  words = reads.route(@shape.counter, @shape.data, link.setup)
+  words = @shape.words(link)
   data_start = Int(@shape.counter is not none)
   members = @members.map(index => {
     variable = variables[index]

@@ -33,6 +33,49 @@ test "a read stops growing at a tick's allowance" {
   expect planned("a 4 f64 50 0\nb 4 u32 50", allowance: 4) == ["ab [0, 1, 2, 0]"]
 }
 
+// The names in each read, leaving out those of the fast variables, which are all called "f".
+fn merged_beside(fast: Str, list: Str, allowance: debug_port.Allowance = 12) -> List<Text> {
+  names = planned(fast + list, allowance).map(read => Text(read.cut(' ').0))
+  names.filter(name => name != "f")
+}
+
+const two_fast = "f 400 u32 1000\nf 800 u32 1000\n"
+const three_fast = two_fast + "f 1200 u32 1000\n"
+const three_wide = "a 4 f64 10 0\nb 12 f64 10 0\nc 20 f64 10 0\n"
+const three_narrow = "a 0 u32 10\nb 4 u32 10\nc 8 u32 10\n"
+
+test "a read stops growing where it would shut out a fast one" {
+  expect merged_beside(two_fast, three_wide) == ["ab", "c"]
+  expect merged_beside(three_fast, three_narrow) == ["ab", "c"]
+  expect merged_beside("f 400 u32 1000\nf 800 u32 990\n", three_wide) == ["ab", "c"]
+}
+
+test "a read may count on the ticks that an urgent one often skips" {
+  expect merged_beside("f 400 u32 1000\nf 800 u32 600\n", three_wide) == ["abc"]
+}
+
+test "a slower variable lengthens a fast read only if the others still fit" {
+  expect merged_beside(two_fast, "s 404 u32 500\na 4 f64 10 0") == ["fs", "a"]
+  expect merged_beside(two_fast, "s 404 u32 500\nc 20 f64 10 0") == ["s", "c"]
+  expect merged_beside(three_fast, "s 404 u32 500") == ["fs"]
+}
+
+test "values that are too long even alone share a read only if it harms nobody else" {
+  expect merged_beside(three_fast, "a 4 f64 10 0\nb 12 f64 10 0") == ["ab"]
+  expect merged_beside(two_fast, three_wide, allowance: 11) == ["a", "b", "c"]
+  expect merged_beside(two_fast, "a 20 f64 10 0\nb 24 u32 10 0", allowance: 10) == ["ab"]
+  expect merged_beside(two_fast, "a 4 f64 20 0\nb 4 u32 10 0", allowance: 10) == ["a", "b"]
+}
+
+test "reads stay long if short ones would overload the port" {
+  expect merged_beside(three_fast, three_narrow.replace(" 10", " 400")) == ["abc"]
+}
+
+test "variables are read alone if only that leaves room" {
+  list = "a 0 u32 500\nb 12 u32 500\nc 24 u32 500\nd 80 u32 500"
+  expect merged_beside(two_fast, list) == ["a", "b", "c", "d"]
+}
+
 test "every variable is in one read, and merging never costs more" (
   wishes: Wishes,
   payload: SmallAllowance,

@@ -45,12 +45,30 @@ fn go_to(edit words: List<Word>, word: Word, setup: Size) {
 // Returns how much of the allowance these words take, if they're fetched in one tick.
 pub fn cost(words: [Word], setup: Size) -> Size {
   var total = words.size
-  for at, word in words {
-    if at == 0 or words[at - 1] + 1 != word { total += setup }
+  for at in 0..words.size {
+    if starts_burst(words, at) { total += setup }
   }
 
   total
 }
+
+// Returns how many of these words can be fetched with `room` of the allowance.
+pub fn fitting(words: [Word], room: Int, setup: Size) -> Size {
+  var total = 0
+  for at in 0..words.size {
+    total += if starts_burst(words, at) { setup + 1 } else { 1 }
+    if total > room { return at }
+  }
+
+  words.size
+}
+
+// Returns how much of the next tick these words take, if they start with `room` left in this one.
+pub fn spill(words: [Word], room: Int, setup: Size) -> Size {
+  cost(words[fitting(words, room, setup)..], setup)
+}
+
+fn starts_burst(words: [Word], at: Size) -> Bool { at == 0 or words[at - 1] + 1 != words[at] }
 
 // Takes the member's value from the words that its read fetched, and puts it in the low bytes of
 // the result. Returns none if the value may have been caught halfway through an update.

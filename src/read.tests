@@ -18,6 +18,14 @@ test cost {
   [4, 4, 4], 1    => 6
 }
 
+test spill {
+  [3, 4, 5, 3], 8, 2 => 0
+  [3, 4, 5, 3], 7, 2 => 3
+  [3, 4, 5, 3], 5, 2 => 3
+  [3, 4, 5, 3], 4, 2 => 6
+  [3, 4, 5, 3], 2, 2 => 8
+}
+
 fn member_at(at: Size, address: memory.Address, kind: Kind, counter: Word?) -> Member {
   Member { index: 0, variable: Variable { name: "v", address, kind, rate: 1, counter }, at }
 }

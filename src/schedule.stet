@@ -2,12 +2,13 @@
 //
 // Each read is made once in each of its periods, earliest deadline first. One that doesn't fit goes
 // on at the start of the next tick, ahead of the others, since a pause would invite an update. One
-// that's overdue keeps its deadline, so it can't starve. A retry starts only if no other read
-// is ready.
+// that's overdue keeps its deadline, so it can't starve, but it follows the 1000 Hz reads if the
+// port has room for them all. A retry starts only if no other read is ready.
 import ./debug_port { Link, Packet }
 import ./plan
-import ./rate { Rate, Tick, every_tick, period_end }
+import ./rate { Tick, every_tick, period_end }
 import ./read as reads { Read }
+import ./reserve as reserves { Reserve, is_urgent }
 
 // A read's place in the plan, and when it's released or due.
 type Timer { at: Tick, read: Size }
@@ -21,6 +22,7 @@ type Attempt { read: Size, is_retry: Bool, words_sent: Size = 0 }
 
 pub type Schedule {
   is_crowded: Bool,  // whether the port may be too slow for the plan
+  has_room: Bool,    // whether there are 1000 Hz reads, and the others all fit between them
   reserve: Size,     // the words that the urgent reads need in each tick
   jobs: List<Job>,
   waiting: Heap<Timer> = Heap(),  // by the start of their next period
@@ -29,16 +31,13 @@ pub type Schedule {
   unfinished: Attempt? = none,
 }
 
-// An urgent read has periods of a single tick, so it can't wait for another to finish.
-fn is_urgent(rate: Rate) -> Bool { 2 * rate > every_tick }
-
 pub fn Schedule.new(planned: [Read], link: Link) -> Schedule {
   is_crowded = plan.is_crowded(planned, link)
-  var schedule = Schedule { is_crowded, reserve: 0, jobs: [] }
+  has_room = reserves.has_room(planned, link) and planned.any(read => read.rate == every_tick)
+  reserve = if has_room or not is_crowded { Reserve.new(planned, link).words } else { 0 }
+  var schedule = Schedule { is_crowded, has_room, reserve, jobs: [] }
   for index, read in planned {
-    cost = reads.cost(read.words, link.setup)
-    if is_urgent(read.rate) and not is_crowded { schedule.reserve += cost }
-    schedule.jobs.push(Job { cost })
+    schedule.jobs.push(Job { cost: reads.cost(read.words, link.setup) })
     schedule.waiting.push(Timer { at: 0, read: index }, is_sooner)
   }
 
@@ -108,7 +107,8 @@ fn Schedule.release(edit self, tick: Tick, planned: [Read]) {
     // On a crowded port, every read runs late by about the same time. Aiming for the middle of the
     // period gives slow ones the slack to land in it anyway, so it's the fastest that lose samples.
     deadline = if @is_crowded { (start + end) / 2 } else { end }
-    @ready.push(Timer { at: deadline, read }, is_sooner)
+    is_first = @has_room and planned[read].rate == every_tick
+    @ready.push(Timer { at: if is_first { 0 } else { deadline }, read }, is_sooner)
   }
 }
 

@@ -1,0 +1,68 @@
+// What the fast reads need of every tick, and how the others fit into the rest.
+//
+// A read is never interrupted. So the longest that can go between the fast reads starts after them
+// in one tick, and spills into the next only as far as leaves them room.
+import ./debug_port { Link }
+import ./memory { Word }
+import ./rate { Rate, every_tick }
+import ./read as reads { Read }
+
+// An urgent read has periods of a single tick, so it can't wait for another to finish.
+pub fn is_urgent(rate: Rate) -> Bool { 2 * rate > every_tick }
+
+// A steady read skips under a quarter of the ticks, which is too few for a long read to count on.
+fn is_steady(rate: Rate) -> Bool { 4 * rate > 3 * every_tick }
+
+pub type Reserve {
+  link: Link,
+  pub readonly words: Size = 0,    // the cost of the urgent reads
+  constant_words: Size = 0,        // the cost of those that are made in every tick
+  steady_totals: List<Size> = [],  // the running total of the steady reads' costs
+}
+
+pub fn Reserve.new(planned: [Read], link: Link) -> Reserve {
+  var reserve = Reserve { link }
+  for read in planned {
+    cost = reads.cost(read.words, link.setup)
+    if is_urgent(read.rate) { reserve.words += cost }
+    if read.rate == every_tick { reserve.constant_words += cost }
+    if is_steady(read.rate) {
+      reserve.steady_totals.push((reserve.steady_totals.last() else 0) + cost)
+    }
+  }
+
+  reserve
+}
+
+// Whether the reads that are made in every tick leave no room to start another.
+pub fn Reserve.is_full(self) -> Bool { @constant_words + @link.setup >= @link.allowance }
+
+// The least room that a read has when it starts straight after the urgent ones.
+fn Reserve.room(self) -> Size { max(@link.allowance - @words, @link.setup + 1) }
+
+// Returns how many steady reads lose the next tick, if these words start after the urgent reads.
+pub fn Reserve.shut_out_by(self, words: [Word]) -> Size {
+  left = @link.allowance - reads.spill(words, @room(), @link.setup)
+  @steady_totals.size - @steady_totals.partition_point(total => total <= left)
+}
+
+// Returns a read's cost, with the setup that it repeats if it's too long to follow the urgent ones.
+fn Reserve.cost_of(self, read: Read) -> Size {
+  cut = if is_urgent(read.rate) { 0 } else { reads.fitting(read.words, @room(), @link.setup) }
+  reads.cost(read.words[..cut], @link.setup) + reads.cost(read.words[cut..], @link.setup)
+}
+
+// Returns the words that the reads leave unused in a thousand seconds, before any retry. It's
+// negative if they need more than the port has.
+pub fn idle_words(planned: [Read], link: Link) -> Int {
+  reserve = Reserve.new(planned, link)
+  link.allowance * every_tick - planned.sum(read => read.rate * reserve.cost_of(read))
+}
+
+// Whether the port can make all of the reads, without one of them shutting out a steady one.
+pub fn has_room(planned: [Read], link: Link) -> Bool {
+  reserve = Reserve.new(planned, link)
+  idle_words(planned, link) >= 0
+    and planned.all(read => is_urgent(read.rate) or reserve.shut_out_by(read.words) == 0)
+    and not (reserve.is_full() and planned.any(read => read.rate < every_tick))
+}
