@@ -81,6 +81,25 @@ test "slow wide values beside two fast variables miss nothing on a half-idle por
   expect missed(two_fast + slow, u64(each(1..6))).sum() == 0
 }
 
+test "a value that can't be read again doesn't hold up one that can" {
+  // Beside seven words of fast reads, there's no room for the elbow.
+  list = two_fast + "next 0x1038 f32 1000\nelbow 0x1014 f64 10 0x1000\nuptime 0x4004 u64 50 0x4000"
+  expect missed(list)[4] == 0
+}
+
+test "a discarded value doesn't wait for slower ones until its period is over" {
+  expect missed(two_fast + "uptime 0x4004 u64 100 0x4000\n" + doubles(0x1000, 6, 10)).sum() == 0
+}
+
+test "a value is read again if it only just fits between the fast ones" {
+  list = two_fast + "next 0x103c f32 1000\nlow 0x1004 u32 10 0x1000"
+  expect missed(list).sum() == 0
+}
+
+test "a value is read again in a tick that an urgent one can skip" {
+  expect missed(two_fast + "parts 0x400c u32 600\nbase 0x1004 f64 10 0x1000")[3] == 0
+}
+
 test "a value that's not finite counts as kept, and stays off the scale" {
   variable = watch_list.parse("a 0 f32 1000")[0]
   var channel = copy Scope.new([variable], link, Axis { window: 1, columns: 1 }).channels[0]
