@@ -219,6 +219,64 @@ test "retries make up for discarded values" {
   expect periods_kept(readings, 0, 20_000).size == 20
 }
 
+// A controller that's in the middle of an update at the first try for a value in each of its
+// periods, and never after that. Each value has its own counter.
+type Unlucky { variables: List<Variable>, tick: Int = 0, looks: Map<(Int, Int), Int> = Map() }
+
+Unlucky is DebugPort {
+  fn transfer(edit self, bursts: [Burst], edit words: List<u32>) {
+    for burst in bursts {
+      for word in burst.first..burst.first + burst.count {
+        rate = @variables.first_where(variable => variable.counter == word)?.rate else 0
+        edit looks = @looks.get_or_insert((word, @tick * rate / 1_000_000), 0)
+        looks += 1
+        words.push(if looks == 1 { 1 } else { 0 })
+      }
+    }
+
+    @tick += 1
+  }
+}
+
+// A checked value, which is either next to its counter or a separate burst away.
+type Checked { is_wide: Bool, is_far: Bool }
+type FewChecked = List<Checked> where it.size <= 12
+type FastCount = Int where 1 <= it <= 3
+type Spare = Int where 1 <= it <= 8
+
+fn Checked.variable(self, counter: Int, rate: rate.Rate) -> Variable {
+  address = 4 * (counter + if @is_far { 10 } else { 1 })
+  Variable { name: "v", address, kind: if @is_wide { :u64 } else { :u32 }, rate, counter }
+}
+
+test "a discarded value that fits between the fast reads is read again in time" (
+  quick: Checked,
+  slow: FewChecked,
+  fast_count: FastCount,
+  setup: SmallSetup,
+  spare: Spare,
+) {
+  link = Link { allowance: fast_count * (setup + 1) + setup + spare, setup }
+  fast = List.filled_by(fast_count, at => {
+    Variable { name: "f", address: 8000 + 80 * at, kind: :u32, rate: 1_000_000, counter: none }
+  })
+
+  // Two tries at each of these take well under half of the ticks.
+  var variables = [quick.variable(0, 50_000)] + fast
+  for at, checked in slow { variables.push(checked.variable(100 + 100 * at, 5_000)) }
+
+  var sampler = Sampler.new(variables, link), readings = List<Reading>()
+  with DebugPort = Unlucky { variables } {
+    for _ in 0..400 { sampler.tick(edit readings) }
+  }
+
+  for index, variable in variables {
+    if variable.counter is none or not fit_separately(fast + [variable], link) { continue }
+    expect periods_kept(readings, index, variable.rate)
+      == List.filled_by(400 * variable.rate / 1_000_000, period => period)
+  }
+}
+
 test "a variable that's always discarded takes no samples from the others" {
   list = "hopeless 4 f64 100 0\nfast 400 u32 1000\nslow 800 u32 300"
   expect kept_in_a_second(list, 12, 1_000_000) == [0, 1000, 300]
