@@ -2,9 +2,9 @@
 //
 // A read is never interrupted. So the longest that can go between the fast reads starts after them
 // in one tick, and spills into the next only as far as leaves them room.
-import ./debug_port { Link }
+import ./debug_port { Link, Packet }
 import ./memory { Word }
-import ./rate { Rate, every_tick }
+import ./rate { Rate, Tick, every_tick, period_end }
 import ./read as reads { Read }
 
 // An urgent read has periods of a single tick, so it can't wait for another to finish.
@@ -13,8 +13,11 @@ pub fn is_urgent(rate: Rate) -> Bool { 2 * rate > every_tick }
 // A steady read skips under a quarter of the ticks, which is too few for a long read to count on.
 fn is_steady(rate: Rate) -> Bool { 4 * rate > 3 * every_tick }
 
+type Urgent { rate: Rate, cost: Size }
+
 pub type Reserve {
   link: Link,
+  urgent: List<Urgent> = [],
   pub readonly words: Size = 0,    // the cost of the urgent reads
   constant_words: Size = 0,        // the cost of those that are made in every tick
   steady_totals: List<Size> = [],  // the running total of the steady reads' costs
@@ -24,7 +27,11 @@ pub fn Reserve.new(planned: [Read], link: Link) -> Reserve {
   var reserve = Reserve { link }
   for read in planned {
     cost = reads.cost(read.words, link.setup)
-    if is_urgent(read.rate) { reserve.words += cost }
+    if is_urgent(read.rate) {
+      reserve.urgent.push(Urgent { rate: read.rate, cost })
+      reserve.words += cost
+    }
+
     if read.rate == every_tick { reserve.constant_words += cost }
     if is_steady(read.rate) {
       reserve.steady_totals.push((reserve.steady_totals.last() else 0) + cost)
@@ -44,6 +51,16 @@ fn Reserve.room(self) -> Size { max(@link.allowance - @words, @link.setup + 1) }
 pub fn Reserve.shut_out_by(self, words: [Word]) -> Size {
   left = @link.allowance - reads.spill(words, @room(), @link.setup)
   @steady_totals.size - @steady_totals.partition_point(total => total <= left)
+}
+
+// Whether the urgent reads lose nothing if these words are added to this tick's packet.
+pub fn Reserve.admits(self, words: [Word], packet: Packet, tick: Tick) -> Bool {
+  spill = reads.spill(words, packet.room(), @link.setup)
+  if spill == 0 or @words == 0 or spill + @words <= @link.allowance { return true }
+
+  // Those that aren't due in the next tick can wait, so long as they all fit in the one after.
+  due = @urgent.sum(read => if period_end(read.rate, tick + 1) == tick + 2 { read.cost } else { 0 })
+  spill + due <= @link.allowance and @words <= @link.allowance
 }
 
 // Returns a read's cost, with the setup that it repeats if it's too long to follow the urgent ones.

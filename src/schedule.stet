@@ -23,18 +23,18 @@ type Attempt { read: Size, is_retry: Bool, words_sent: Size = 0 }
 pub type Schedule {
   is_crowded: Bool,  // whether the port may be too slow for the plan
   has_room: Bool,    // whether there are 1000 Hz reads, and the others all fit between them
-  reserve: Size,     // the words that the urgent reads need in each tick
+  reserve: Reserve,  // empty if the port is too crowded to keep one
   jobs: List<Job>,
   waiting: Heap<Timer> = Heap(),  // by the start of their next period
   ready: Heap<Timer> = Heap(),    // by deadline
-  retries: Deque<Size> = Deque(),
+  retries: List<Size> = [],       // in the order they were asked for
   unfinished: Attempt? = none,
 }
 
 pub fn Schedule.new(planned: [Read], link: Link) -> Schedule {
   is_crowded = plan.is_crowded(planned, link)
   has_room = reserves.has_room(planned, link) and planned.any(read => read.rate == every_tick)
-  reserve = if has_room or not is_crowded { Reserve.new(planned, link).words } else { 0 }
+  reserve = Reserve.new(if has_room or not is_crowded { planned } else { [] }, link)
   var schedule = Schedule { is_crowded, has_room, reserve, jobs: [] }
   for index, read in planned {
     schedule.jobs.push(Job { cost: reads.cost(read.words, link.setup) })
@@ -56,14 +56,15 @@ pub fn Schedule.fill(
   claim packet.link == old packet.link
 
   @release(tick, planned)
+  @drop_late_retries(tick)
   var has_only_urgent = true
   loop {
-    var attempt = @unfinished else @next_attempt(tick) else return
+    var attempt = @unfinished else @next_attempt(tick, planned, packet) else return
     read = planned[attempt.read]
     if attempt.words_sent == 0 {
       // A read that can get no better chance than this has to start, whatever it delays.
-      is_best_chance = has_only_urgent and not attempt.is_retry
-      if not is_best_chance and @would_delay_urgent(attempt.read, packet) { return }
+      may_wait = not has_only_urgent and not attempt.is_retry
+      if may_wait and @would_delay_urgent(attempt.read, packet) { return }
       if not packet.add(read.words[0]) { return }
       attempt.words_sent = 1
       @dequeue(attempt)
@@ -91,7 +92,7 @@ pub fn Schedule.fill(
 pub fn Schedule.retry(edit self, read: Size, until: Tick) {
   edit job = @jobs[read]
   job.retry_until = until
-  if not job.is_in_retries { @retries.push_back(read) }
+  if not job.is_in_retries { @retries.push(read) }
   job.is_in_retries = true
 }
 
@@ -113,26 +114,32 @@ fn Schedule.release(edit self, tick: Tick, planned: [Read]) {
 }
 
 // Returns the attempt that should start next, and leaves it in its queue.
-fn Schedule.next_attempt(edit self, tick: Tick) -> Attempt? {
+fn Schedule.next_attempt(self, tick: Tick, planned: [Read], packet: Packet) -> Attempt? {
   if @ready.peek() is some(next) { return Attempt { read: next.read, is_retry: false } }
-  loop {
-    attempt = Attempt { read: try @retries.first(), is_retry: true }
-    if tick < @jobs[attempt.read].retry_until { return attempt }
-    @dequeue(attempt)
-  }
+
+  // A retry that doesn't fit now keeps its place, and doesn't hold up the others.
+  read = try @retries.first_where(read => @reserve.admits(planned[read].words, packet, tick))
+  Attempt { read, is_retry: true }
+}
+
+fn Schedule.drop_late_retries(edit self, tick: Tick) {
+  for read in @retries { @jobs[read].is_in_retries = tick < @jobs[read].retry_until }
+  @retries.retain(read => @jobs[read].is_in_retries)
 }
 
 fn Schedule.dequeue(edit self, attempt: Attempt) {
   if attempt.is_retry {
-    @retries.pop_front()
+    @retries.retain(read => read != attempt.read)
     @jobs[attempt.read].is_in_retries = false
   } else {
     @ready.pop(is_sooner)
   }
 }
 
-// Whether starting a read now could leave too little of the next tick for the urgent reads.
+// Whether a read's first attempt, if it started now, could leave too little of the next tick for
+// the urgent reads.
 fn Schedule.would_delay_urgent(self, read: Size, packet: Packet) -> Bool {
   excess = @jobs[read].cost - packet.room()
-  @reserve > 0 and excess > 0 and packet.link.setup + excess + @reserve > packet.link.allowance
+  reserve = @reserve.words
+  reserve > 0 and excess > 0 and packet.link.setup + excess + reserve > packet.link.allowance
 }

@@ -52,6 +52,14 @@ test "a retry waits for the reads that haven't had a turn" {
   expect bench.run(4) == "20+1|10+1||"
 }
 
+test "a retry that doesn't fit is passed over" {
+  var bench = Bench.new("u 400 u32 1000\nv 800 u32 1000\nlong 80 f64 20 0\nshort 4 f64 10 0", 11)
+  _ = bench.run(10)
+  bench.schedule.retry(2, 50)
+  bench.schedule.retry(3, 100)
+  expect bench.run(3) == "100+1 200+1 0+3|0+1 100+1 200+1|100+1 200+1"
+}
+
 test "a retry that's too late or canceled isn't made" {
   var bench = Bench.new("a 40 u32 100\nb 80 u32 50", 3)
   expect bench.run(1) == "10+1"
