@@ -64,7 +64,7 @@ pub fn Reserve.admits(self, words: [Word], packet: Packet, tick: Tick) -> Bool {
 }
 
 // Returns a read's cost, with the setup that it repeats if it's too long to follow the urgent ones.
-fn Reserve.cost_of(self, read: Read) -> Size {
+pub fn Reserve.cost_of(self, read: Read) -> Size {
   cut = if is_urgent(read.rate) { 0 } else { reads.fitting(read.words, @room(), @link.setup) }
   reads.cost(read.words[..cut], @link.setup) + reads.cost(read.words[cut..], @link.setup)
 }

@@ -221,7 +221,12 @@ test "retries make up for discarded values" {
 
 // A controller that's in the middle of an update at the first try for a value in each of its
 // periods, and never after that. Each value has its own counter.
-type Unlucky { variables: List<Variable>, tick: Int = 0, looks: Map<(Int, Int), Int> = Map() }
+type Unlucky {
+  variables: List<Variable>,
+  always_odd: Int? = none,
+  tick: Int = 0,
+  looks: Map<(Int, Int), Int> = Map(),
+}
 
 Unlucky is DebugPort {
   fn transfer(edit self, bursts: [Burst], edit words: List<u32>) {
@@ -230,7 +235,7 @@ Unlucky is DebugPort {
         rate = @variables.first_where(variable => variable.counter == word)?.rate else 0
         edit looks = @looks.get_or_insert((word, @tick * rate / 1_000_000), 0)
         looks += 1
-        words.push(if looks == 1 { 1 } else { 0 })
+        words.push(if looks == 1 or word == @always_odd { 1 } else { 0 })
       }
     }
 
@@ -280,4 +285,15 @@ test "a discarded value that fits between the fast reads is read again in time" 
 test "a variable that's always discarded takes no samples from the others" {
   list = "hopeless 4 f64 100 0\nfast 400 u32 1000\nslow 800 u32 300"
   expect kept_in_a_second(list, 12, 1_000_000) == [0, 1000, 300]
+}
+
+test "a variable that's always discarded leaves the others room for their retries" {
+  variables = watch_list.parse("fast 8000 u32 1000\nhopeless 4 f64 250 0\nslow 404 f64 10 400")
+  var sampler = Sampler.new(variables, Link { allowance: 9, setup: 2 }), readings = List<Reading>()
+  with DebugPort = Unlucky { variables, always_odd: 0 } {
+    for _ in 0..1000 { sampler.tick(edit readings) }
+  }
+
+  kept = List.filled_by(3, index => periods_kept(readings, index, variables[index].rate).size)
+  expect kept == [1000, 0, 10]
 }

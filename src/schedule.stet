@@ -3,7 +3,10 @@
 // Each read is made once in each of its periods, earliest deadline first. One that doesn't fit goes
 // on at the start of the next tick, ahead of the others, since a pause would invite an update. One
 // that's overdue keeps its deadline, so it can't starve, but it follows the 1000 Hz reads if the
-// port has room for them all. A retry starts only if no other read is ready.
+// port has room for them all.
+//
+// Retries take turns when no other read is ready. One that's running out of time may be rushed
+// ahead of a read that's due later.
 import ./debug_port { Link, Packet }
 import ./plan
 import ./rate { Tick, every_tick, period_end }
@@ -18,16 +21,19 @@ fn is_sooner(a: Timer, b: Timer) -> Bool { a.at < b.at or (a.at == b.at and a.re
 // `retry_until` is the tick at which a retry stops being of use.
 type Job { cost: Size, retry_until: Tick = 0, is_in_retries: Bool = false }
 
-type Attempt { read: Size, is_retry: Bool, words_sent: Size = 0 }
+// Only a rushed retry has a `paid_off_at`.
+type Attempt { read: Size, is_retry: Bool, paid_off_at: Tick? = none, words_sent: Size = 0 }
 
 pub type Schedule {
   is_crowded: Bool,  // whether the port may be too slow for the plan
   has_room: Bool,    // whether there are 1000 Hz reads, and the others all fit between them
   reserve: Reserve,  // empty if the port is too crowded to keep one
+  idle_words: Int,   // in a thousand seconds
   jobs: List<Job>,
   waiting: Heap<Timer> = Heap(),  // by the start of their next period
   ready: Heap<Timer> = Heap(),    // by deadline
   retries: List<Size> = [],       // in the order they were asked for
+  paid_off_at: Tick = 0,          // when the retries that were rushed are paid for
   unfinished: Attempt? = none,
 }
 
@@ -35,7 +41,8 @@ pub fn Schedule.new(planned: [Read], link: Link) -> Schedule {
   is_crowded = plan.is_crowded(planned, link)
   has_room = reserves.has_room(planned, link) and planned.any(read => read.rate == every_tick)
   reserve = Reserve.new(if has_room or not is_crowded { planned } else { [] }, link)
-  var schedule = Schedule { is_crowded, has_room, reserve, jobs: [] }
+  idle_words = reserves.idle_words(planned, link)
+  var schedule = Schedule { is_crowded, has_room, reserve, idle_words, jobs: [] }
   for index, read in planned {
     schedule.jobs.push(Job { cost: reads.cost(read.words, link.setup) })
     schedule.waiting.push(Timer { at: 0, read: index }, is_sooner)
@@ -81,7 +88,7 @@ pub fn Schedule.fill(
     }
 
     @unfinished = none
-    if not is_urgent(read.rate) { has_only_urgent = false }
+    if attempt.is_retry or not is_urgent(read.rate) { has_only_urgent = false }
     if not attempt.is_retry {
       @waiting.push(Timer { at: period_end(read.rate, tick), read: attempt.read }, is_sooner)
     }
@@ -115,11 +122,35 @@ fn Schedule.release(edit self, tick: Tick, planned: [Read]) {
 
 // Returns the attempt that should start next, and leaves it in its queue.
 fn Schedule.next_attempt(self, tick: Tick, planned: [Read], packet: Packet) -> Attempt? {
-  if @ready.peek() is some(next) { return Attempt { read: next.read, is_retry: false } }
+  if @ready.peek() is some(next) {
+    return @rush(next.at, tick, planned, packet) else Attempt { read: next.read, is_retry: false }
+  }
 
   // A retry that doesn't fit now keeps its place, and doesn't hold up the others.
   read = try @retries.first_where(read => @reserve.admits(planned[read].words, packet, tick))
-  Attempt { read, is_retry: true }
+  @rush(@jobs[read].retry_until, tick, planned, packet) else Attempt { read, is_retry: true }
+}
+
+// Returns a retry that should go ahead of a read that's due at `deadline`, if there is one.
+//
+// It has to be in the second half of its period, and due sooner. Rushed retries are paid for with
+// half of the port's idle words, and can't go ahead of a read that's due before they're paid off.
+// So even a value that's always discarded leaves the others time for their own retries.
+fn Schedule.rush(self, deadline: Tick, tick: Tick, planned: [Read], packet: Packet) -> Attempt? {
+  if @is_crowded or @idle_words <= 0 { return none }
+  var rushed: Attempt? = none, soonest = deadline
+  for index in @retries {
+    (read, until) = (planned[index], @jobs[index].retry_until)
+    if until >= soonest or until - tick > every_tick.ceil_div(2 * read.rate) { continue }
+    price = (2 * @reserve.cost_of(read) * every_tick).ceil_div(@idle_words)
+    paid_off_at = max(@paid_off_at, tick) + price
+    if paid_off_at < deadline and @reserve.admits(read.words, packet, tick) {
+      rushed = Attempt { read: index, is_retry: true, paid_off_at }
+      soonest = until
+    }
+  }
+
+  rushed
 }
 
 fn Schedule.drop_late_retries(edit self, tick: Tick) {
@@ -131,6 +162,7 @@ fn Schedule.dequeue(edit self, attempt: Attempt) {
   if attempt.is_retry {
     @retries.retain(read => read != attempt.read)
     @jobs[attempt.read].is_in_retries = false
+    @paid_off_at = attempt.paid_off_at else @paid_off_at
   } else {
     @ready.pop(is_sooner)
   }

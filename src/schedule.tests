@@ -52,6 +52,14 @@ test "a retry waits for the reads that haven't had a turn" {
   expect bench.run(4) == "20+1|10+1||"
 }
 
+test "a retry goes ahead of slower reads once half of its period has gone" {
+  slow = List.filled_by(8, at => "s {400 + 40 * at} u32 10\n").join("")
+  var bench = Bench.new("a 40 u32 100\n" + slow, 3)
+  expect bench.run(1) == "10+1"
+  bench.schedule.retry(0, 10)
+  expect bench.run(6) == "100+1|110+1|120+1|130+1|10+1|140+1"
+}
+
 test "a retry that doesn't fit is passed over" {
   var bench = Bench.new("u 400 u32 1000\nv 800 u32 1000\nlong 80 f64 20 0\nshort 4 f64 10 0", 11)
   _ = bench.run(10)
@@ -63,7 +71,7 @@ test "a retry that doesn't fit is passed over" {
 test "a retry that's too late or canceled isn't made" {
   var bench = Bench.new("a 40 u32 100\nb 80 u32 50", 3)
   expect bench.run(1) == "10+1"
-  bench.schedule.retry(0, 2)
+  bench.schedule.retry(0, 1)
   expect bench.run(2) == "20+1|"
 
   bench.schedule.retry(0, 10)
