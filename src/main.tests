@@ -1,7 +1,9 @@
 // These tests run the real main on a simulated machine.
 import tasks
 import extra/tui
-import server/scenarios { CommandResult, HostProcess, becomes_true, run_command, start_command }
+import server/scenarios {
+  CommandResult, HostProcess, becomes_true, run_command, start_command, write_file,
+}
 
 const arm_list = """
   # Two joints and the gripper
@@ -258,6 +260,36 @@ test "live charts are cut to fit a small terminal" with scenarios {
     _ = tasks.sleep(200ms)
     process.type_bytes([3])
     expect process.wait_for_exit(1s) == 0
+  })
+}
+
+const example: [u8] = embed "../examples/arm.watch"
+
+// What a live run shows after three seconds, just before it gives the screen back.
+fn last_frame(list: Str, columns: Int) -> Text {
+  write_file("list", list)
+  process = start_command("plot list --live --for 3s", has_terminal: true)
+  process.resize(columns, 24)
+  expect process.wait_for_exit(1m) == 0
+  var pane = tui.Pane.new(columns, 24, 0)
+  _ = pane.push(process.terminal_output().cut_text("\u{1b}[?1049l").0.bytes)
+  pane.frame(0).text()
+}
+
+test "on 80 by 24, the example shows all six charts with both ends of their scales" with scenarios {
+  with_tool(() => {
+    shown = last_frame(example.utf8_lossy(), 80)
+    expect shown.count("┘") == 6 and shown.count(" to ") == 6
+    for scale in ["4.98711 to 45.4781", "-3443 to 4780", "405.338 to 1104.71"] {
+      expect shown.contains(scale)
+    }
+  })
+}
+
+test "a long number on a live scale isn't cut short" with scenarios {
+  with_tool(() => {
+    words = last_frame("uptime 0x4004 u64 50 0x4000", 76).words().map(word => Text(word))
+    expect words.filter(word => word.starts_with("297")) == ["2978538000", "2978538000"]
   })
 }
 
