@@ -1,4 +1,5 @@
 // Draws a strip chart in Braille characters, each of which is 2 dots wide and 4 high.
+import ./line { Line }
 import ./strip { Mark }
 import ./value { Kind, Level }
 
@@ -11,7 +12,7 @@ const dot_bits: [[u8; dots_down]; dots_across] = [[1, 2, 4, 64], [8, 16, 32, 128
 pub type Height = Int where 1 <= it <= 1000, "has to be from 1 to 1000"
 
 // Returns `height` lines of trace, with the scale on their right, and then the baseline.
-pub fn draw(marks: [Mark], kind: Kind, height: Height) -> List<Text> {
+pub fn draw(marks: [Mark], kind: Kind, height: Height) -> List<Line> {
   require marks.size % dots_across == 0
 
   width = marks.size / dots_across
@@ -19,16 +20,21 @@ pub fn draw(marks: [Mark], kind: Kind, height: Height) -> List<Text> {
   labels.grow_to(height, "")
   if scale_for(marks, kind, height) is some(scale) {
     add_trace(edit cells, marks, scale)
-    (low, high) = (kind.text_of(scale.low), kind.text_of(scale.high))
-    labels[0] = " {high}"
-    labels[height - 1] = if height == 1 { " {low} to {high}" } else { " {low}" }
+    labels[0] = " {kind.text_of(scale.high)}"
+    labels[height - 1] = if height == 1 { " {scale.ends()}" } else { " {kind.text_of(scale.low)}" }
   }
 
-  var lines = List<Text>()
-  for row in 0..height { lines.push("│{braille(cells[row])}│{labels[row]}") }
-  lines.push("└{baseline(marks)}┘")
+  var lines = List<Line>()
+  for row in 0..height {
+    lines.push(Line { pieces: [:cuttable("│{braille(cells[row])}│"), :whole(labels[row])] })
+  }
+
+  lines.push(Line { pieces: [:cuttable("└{baseline(marks)}┘")] })
   lines
 }
+
+// Returns both ends of a chart's scale, as in "0 to 9", or none if it has no levels.
+pub fn scale_text(marks: [Mark], kind: Kind) -> Text? { scale_for(marks, kind, 1)?.ends() }
 
 type Scale { kind: Kind, low: Level, high: Level, dots: Size }
 
@@ -38,6 +44,8 @@ fn scale_for(marks: [Mark], kind: Kind, height: Height) -> Scale? {
   high = try marks.filter_map(mark => mark.levels?.high).max()
   Scale { kind, low, high, dots: height * dots_down }
 }
+
+fn Scale.ends(self) -> Text { "{@kind.text_of(@low)} to {@kind.text_of(@high)}" }
 
 // Returns a level's row of dots, counting from the top.
 fn Scale.row_of(self, level: Level) -> Int {

@@ -2,29 +2,36 @@ const miss = Mark { has_miss: true }
 
 fn at(level: Level) -> Mark { Mark.of_level(level) }
 
+fn drawn(marks: [Mark], kind: Kind, height: Height) -> List<Text> {
+  draw(marks, kind, height).map(line => line.text())
+}
+
 test "a ramp runs from corner to corner" {
-  expect draw(List.filled_by(8, level => at(u64(level))), :u8, 2)
+  expect drawn(List.filled_by(8, level => at(u64(level))), :u8, 2)
     == ["│  ⡠⠊│ 7", "│⡠⠊  │ 0", "└────┘"]
 }
 
 test "a step is joined up, unless a sample was missed there" {
-  expect draw([at(0), at(0), at(9), at(9)], :u8, 1) == ["│⣀⠏│ 0 to 9", "└──┘"]
-  expect draw([at(0), at(0), miss, miss, at(9), at(9)], :u8, 1) == ["│⣀ ⠉│ 0 to 9", "└─ ─┘"]
-  expect draw([at(0), at(0), miss.followed_by(at(9)), at(9)], :u8, 1) == ["│⣀⠉│ 0 to 9", "└─ ┘"]
+  expect drawn([at(0), at(0), at(9), at(9)], :u8, 1) == ["│⣀⠏│ 0 to 9", "└──┘"]
+  expect drawn([at(0), at(0), miss, miss, at(9), at(9)], :u8, 1) == ["│⣀ ⠉│ 0 to 9", "└─ ─┘"]
+  expect drawn([at(0), at(0), miss.followed_by(at(9)), at(9)], :u8, 1) == ["│⣀⠉│ 0 to 9", "└─ ┘"]
 }
 
 test "a flat line is in the middle" {
-  expect draw([at(5), at(5)], :u8, 2) == ["│ │ 5", "│⠉│ 5", "└─┘"]
+  expect drawn([at(5), at(5)], :u8, 2) == ["│ │ 5", "│⠉│ 5", "└─┘"]
 }
 
 test "columns with no level are told apart on the baseline" {
   odd = Mark { has_non_finite: true }
-  expect draw([miss, miss, odd, odd, Mark {}, Mark {}], :f32, 1) == ["│   │", "└ !·┘"]
+  expect drawn([miss, miss, odd, odd, Mark {}, Mark {}], :f32, 1) == ["│   │", "└ !·┘"]
 }
 
 test "a column has dots just if it has a value" (pairs: List<(Mark, Mark)>) {
-  lines =
-    draw(pairs.flat_map(((left, right)) => List.filled_by(2, side => [left, right][side])), :i64, 3)
+  lines = drawn(
+    pairs.flat_map(((left, right)) => List.filled_by(2, side => [left, right][side])),
+    :i64,
+    3,
+  )
   for cell, (left, right) in pairs {
     var dots = 0
     for line in lines[..3] {

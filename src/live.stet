@@ -1,9 +1,9 @@
 // Shows the charts on the terminal as they're made, with the controller running in real time.
 import tasks
 import terminal
-import unicode
 import unix
 import ./chart { Height }
+import ./line { Line }
 import ./rate { Tick, ticks_per_second }
 import ./report
 import ./scope { Scope }
@@ -46,7 +46,10 @@ fn animate(edit scope: Scope, end: Tick, height: Height, screen: terminal.Screen
 fn frame(scope: Scope, height: Height, columns: Int, rows: Int) -> Text {
   // A chart also has a title and a baseline, and the screen has the time axis and a status line.
   fitting = (rows - 2) / scope.channels.size - 2
-  var lines = report.charts(scope, fitting.clamp(1, height))
+
+  // The last column is left empty, since erasing from there would take its character too.
+  room = max(columns - 1, 0)
+  var lines = report.charts(scope, fitting.clamp(1, height), room)
   status = if lines.size < rows {
     "q quits"
   } else {
@@ -54,9 +57,6 @@ fn frame(scope: Scope, height: Height, columns: Int, rows: Int) -> Text {
   }
 
   lines.truncate(max(rows - 1, 0))
-  lines.push(status)
-
-  // The last column is left empty, since erasing from there would take its character too.
-  cut = lines.map(line => unicode.truncate(line, max(columns - 1, 0), ""))
-  go_home + cut.join(erase_line_end + "\r\n") + erase_below
+  lines.push(Line { pieces: [:cuttable(status)] })
+  go_home + lines.map(line => line.cut_to(room)).join(erase_line_end + "\r\n") + erase_below
 }

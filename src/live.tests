@@ -1,3 +1,4 @@
+import unicode
 import ./debug_port { DebugPort, Link }
 import ./probe { Probe }
 import ./strip { Axis }

@@ -2,11 +2,12 @@
 import unicode
 import ./chart { Height }
 import ./debug_port { Link }
+import ./line { Line, Piece }
 import ./memory { Word, address_text, word_bytes }
 import ./plan
 import ./rate { Tick, hertz_text, one_hertz, ticks_per_second }
 import ./read as reads { Read }
-import ./scope { Scope }
+import ./scope { Channel, Scope }
 import ./symbols { Symbol }
 import ./tally { Tally }
 
@@ -61,23 +62,39 @@ fn bursts_text(words: [Word]) -> Text {
   bursts.join(" ")
 }
 
-// Returns each variable's title and chart, and then the time axis that they share.
-pub fn charts(scope: Scope, height: Height) -> List<Text> {
+// Returns each variable's title and chart, and then the time axis that they share. A scale that
+// doesn't fit beside its chart in `columns` is added to the title.
+pub fn charts(scope: Scope, height: Height, columns: Size? = none) -> List<Line> {
   now = scope.now()
-  var lines = List<Text>()
+  var lines = List<Line>()
   for channel in scope.channels {
-    (variable, tally) = (channel.variable, channel.tally)
-    latest = tally.latest.map(level => variable.kind.text_of(level)) else "?"
-    rates = "{achieved_text(tally, now)} of {hertz_text(tally.rate)} Hz"
-    lines.push("{variable.name} = {latest}  ({rates})")
-    lines.append(chart.draw(channel.strip.columns(now), variable.kind, height))
+    (marks, kind) = (channel.strip.columns(now), channel.variable.kind)
+    drawn = chart.draw(marks, kind, height)
+    var title = title_of(channel, now)
+    is_cut = columns is some(room) and not drawn.all(line => line.fits_in(room))
+    if is_cut and chart.scale_text(marks, kind) is some(scale) {
+      title.pieces.push(:whole("  scale {scale}"))
+    }
+
+    lines.push(title)
+    lines.append(drawn)
   }
 
   end = max(now, scope.axis.window)
-  from = "{Duration.from_ms(end - scope.axis.window)} "
+  from = "{Duration.from_ms(end - scope.axis.window)}"
   to = "{Duration.from_ms(end)}"
-  lines.push(from.pad_end(max(scope.axis.columns / chart.dots_across + 2 - to.size, 0)) + to)
+  gap = max(scope.axis.columns / chart.dots_across + 2 - from.size - to.size, 1)
+  lines.push(Line { pieces: [:whole(from), :whole(" ".repeat(gap) + to)] })
   lines
+}
+
+fn title_of(channel: Channel, now: Tick) -> Line {
+  (variable, tally) = (channel.variable, channel.tally)
+  has_number = variable.name.bytes.any(byte => byte.is_digit())
+  name: Piece = if has_number { :whole(variable.name) } else { :cuttable(variable.name) }
+  latest = tally.latest.map(level => variable.kind.text_of(level)) else "?"
+  rates = "{achieved_text(tally, now)} of {hertz_text(tally.rate)} Hz"
+  Line { pieces: [name, :whole(" = {latest}"), :whole("  ({rates})")] }
 }
 
 pub const legend = "Under each chart: ─ all kept, a gap if any were missed, ! not finite, · not yet"
@@ -88,7 +105,8 @@ fn achieved_text(tally: Tally, now: Tick) -> Text {
 
 // All that there is to say when the watching has ended.
 pub fn summary(scope: Scope, height: Height) -> Text {
-  "{charts(scope, height).join("\n")}\n{legend}\n\n{rates_table(scope)}"
+  lines = charts(scope, height).map(line => line.text())
+  "{lines.join("\n")}\n{legend}\n\n{rates_table(scope)}"
 }
 
 fn rates_table(scope: Scope) -> Text {
