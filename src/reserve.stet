@@ -63,6 +63,12 @@ pub fn Reserve.admits(self, words: [Word], packet: Packet, tick: Tick) -> Bool {
   spill + due <= @link.allowance and @words <= @link.allowance
 }
 
+// Whether these words fit at all between the reads that are made in every tick.
+pub fn Reserve.ever_admits(self, words: [Word]) -> Bool {
+  room = @link.allowance - @constant_words
+  @words == 0 or reads.spill(words, room, @link.setup) <= room
+}
+
 // Returns a read's cost, with the setup that it repeats if it's too long to follow the urgent ones.
 pub fn Reserve.cost_of(self, read: Read) -> Size {
   cut = if is_urgent(read.rate) { 0 } else { reads.fitting(read.words, @room(), @link.setup) }

@@ -19,7 +19,7 @@ type Timer { at: Tick, read: Size }
 fn is_sooner(a: Timer, b: Timer) -> Bool { a.at < b.at or (a.at == b.at and a.read < b.read) }
 
 // `retry_until` is the tick at which a retry stops being of use.
-type Job { cost: Size, retry_until: Tick = 0, is_in_retries: Bool = false }
+type Job { cost: Size, can_retry: Bool, retry_until: Tick = 0, is_in_retries: Bool = false }
 
 // Only a rushed retry has a `paid_off_at`.
 type Attempt { read: Size, is_retry: Bool, paid_off_at: Tick? = none, words_sent: Size = 0 }
@@ -44,7 +44,8 @@ pub fn Schedule.new(planned: [Read], link: Link) -> Schedule {
   idle_words = reserves.idle_words(planned, link)
   var schedule = Schedule { is_crowded, has_room, reserve, idle_words, jobs: [] }
   for index, read in planned {
-    schedule.jobs.push(Job { cost: reads.cost(read.words, link.setup) })
+    can_retry = schedule.reserve.ever_admits(read.words)
+    schedule.jobs.push(Job { cost: reads.cost(read.words, link.setup), can_retry })
     schedule.waiting.push(Timer { at: 0, read: index }, is_sooner)
   }
 
@@ -98,6 +99,9 @@ pub fn Schedule.fill(
 // Asks for a read to be made again, if there's room before the tick `until`.
 pub fn Schedule.retry(edit self, read: Size, until: Tick) {
   edit job = @jobs[read]
+
+  // The queue is searched in every tick, so it's no place for a read that would never leave it.
+  if not job.can_retry { return }
   job.retry_until = until
   if not job.is_in_retries { @retries.push(read) }
   job.is_in_retries = true

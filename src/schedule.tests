@@ -60,12 +60,22 @@ test "a retry goes ahead of slower reads once half of its period has gone" {
   expect bench.run(6) == "100+1|110+1|120+1|130+1|10+1|140+1"
 }
 
-test "a retry that doesn't fit is passed over" {
+test "a retry that could never fit isn't queued" {
   var bench = Bench.new("u 400 u32 1000\nv 800 u32 1000\nlong 80 f64 20 0\nshort 4 f64 10 0", 11)
   _ = bench.run(10)
   bench.schedule.retry(2, 50)
   bench.schedule.retry(3, 100)
   expect bench.run(3) == "100+1 200+1 0+3|0+1 100+1 200+1|100+1 200+1"
+  expect bench.schedule.retries.is_empty()
+}
+
+test "a retry that's waiting for a free tick is passed over" {
+  var bench = Bench.new("u 400 u32 1000\nv 800 u32 990\nlong 80 f64 20 0\nshort 4 f64 10 0", 11)
+  _ = bench.run(10)
+  bench.schedule.retry(2, 50)
+  bench.schedule.retry(3, 100)
+  expect bench.run(2) == "100+1 200+1 0+3|0+1 100+1 200+1"
+  expect bench.schedule.retries == [2]
 }
 
 test "a retry that's too late or canceled isn't made" {

@@ -15,3 +15,15 @@ test "$(grep -cE '^v[0-9]+ +50 +[0-9.]+ +[1-9][0-9]* ' out)" = 16384
 echo 'uptime 0x4004 u64 100 0x4000' | "$PROGRAM" plot - --for 1h > out
 grep -q '^uptime = 35999[0-9]\{8\} ' out
 grep -qE '^uptime +100 +100 +360000 +0 +[1-9]' out
+
+# Beside two variables that are read in every tick, the rest of memory is read in short bursts.
+printf 'a 0x2004 i16 1000\nb 0x1034 f32 1000\n' > fast
+sed 's/ 50$/ 0.1/' everything | cat fast - | "$PROGRAM" plot - --for 1m --width 8 --height 1 > out
+test "$(grep -cE '^(a|b|v[0-9]+) +[0-9.]+ +[0-9.]+ +[0-9]+ +0 +0$' out)" = 16386
+
+# All six angles miss nothing beside them either, in a minute of updates.
+awk 'BEGIN { for (at = 4100; at < 4148; at += 8) print "v" at, at, "f64", 10, 4096 }' > angles
+for seed in 1 2 3 4 5; do
+  cat fast angles | "$PROGRAM" plot - --for 1m --seed "$seed" > out
+  test "$(grep -cE '^(a|b|v[0-9]+) +[0-9]+ +[0-9]+ +[0-9]+ +0 +[0-9]+$' out)" = 8
+done
