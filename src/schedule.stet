@@ -32,6 +32,7 @@ pub type Schedule {
   jobs: List<Job>,
   waiting: Heap<Timer> = Heap(),  // by the start of their next period
   ready: Heap<Timer> = Heap(),    // by deadline
+  ready_words: Size = 0,          // the cost of the reads that are ready
   retries: List<Size> = [],       // in the order they were asked for
   paid_off_at: Tick = 0,          // when the retries that were rushed are paid for
   unfinished: Attempt? = none,
@@ -120,6 +121,7 @@ fn Schedule.release(edit self, tick: Tick, planned: [Read]) {
     // period gives slow ones the slack to land in it anyway, so it's the fastest that lose samples.
     deadline = if @is_crowded { (start + end) / 2 } else { end }
     is_first = @has_room and planned[read].rate == every_tick
+    @ready_words += @jobs[read].cost
     @ready.push(Timer { at: if is_first { 0 } else { deadline }, read }, is_sooner)
   }
 }
@@ -142,10 +144,16 @@ fn Schedule.next_attempt(self, tick: Tick, planned: [Read], packet: Packet) -> A
 // So even a value that's always discarded leaves the others time for their own retries.
 fn Schedule.rush(self, deadline: Tick, tick: Tick, planned: [Read], packet: Packet) -> Attempt? {
   if @is_crowded or @idle_words <= 0 { return none }
-  var rushed: Attempt? = none, soonest = deadline
+  var rushed: Attempt? = none, soonest = deadline, queued = @ready_words
   for index in @retries {
     (read, until) = (planned[index], @jobs[index].retry_until)
+    queued += @jobs[index].cost
     if until >= soonest or until - tick > every_tick.ceil_div(2 * read.rate) { continue }
+
+    // If its turn will come in time, it delays only a read that has two of its periods to spare.
+    room_in_time = packet.room() + (until - tick - 1) * (packet.link.allowance - @reserve.words)
+    if queued <= room_in_time and (deadline - until) * read.rate < 2 * every_tick { continue }
+
     price = (2 * @reserve.cost_of(read) * every_tick).ceil_div(@idle_words)
     paid_off_at = max(@paid_off_at, tick) + price
     if paid_off_at < deadline and @reserve.admits(read.words, packet, tick) {
@@ -169,6 +177,7 @@ fn Schedule.dequeue(edit self, attempt: Attempt) {
     @paid_off_at = attempt.paid_off_at else @paid_off_at
   } else {
     @ready.pop(is_sooner)
+    @ready_words -= @jobs[attempt.read].cost
   }
 }
 

@@ -91,6 +91,22 @@ test "a discarded value doesn't wait for slower ones until its period is over" {
   expect missed(two_fast + "uptime 0x4004 u64 100 0x4000\n" + doubles(0x1000, 6, 10)).sum() == 0
 }
 
+test "a retry that has time to wait doesn't cost another value a sample" {
+  list = """
+    fast      0x9240  u32  1000
+    shoulder  0x100c  f64  125   0x1000
+    y         0x300c  f64  100   0x3000
+    z         0x3014  f64  100   0x3000
+    uptime    0x4004  u64  100   0x4000
+    a         0x8028  u32  100
+    b         0x8034  u32  100
+    speed     0x1048  f32  10
+    first     0x2004  i16  10
+    last      0x200c  i16  10
+    """
+  expect missed(list).sum() == 0
+}
+
 test "a value is read again if it only just fits between the fast ones" {
   list = two_fast + "next 0x103c f32 1000\nlow 0x1004 u32 10 0x1000"
   expect missed(list).sum() == 0
