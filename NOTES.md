@@ -1,14 +1,9 @@
 # Notes
 
 ## Open questions
-- **What does a gap look like when a column of the chart holds several samples?** Blanking the
-  column would hide the samples that were kept, and on a busy port the whole chart. So the trace
-  has a gap where a column has no sample, and the line under it has a gap wherever any was missed.
-- **What is an update counter?** The spec doesn't say. Here it's a 32-bit word that the controller
-  adds 1 to before an update and again after it. So a value is also discarded when its counter is
-  odd: it didn't change, but the whole read fell inside one update.
-- **What does a burst cost?** The spec doesn't say. Here, starting one takes some words of the
-  allowance (`--setup`), which is what makes merging worthwhile.
+- **Must a list that only just loses nothing never lose a sample after a change to retries?** Taken
+  as no, where it clashes with rule 7. A retry moves the reads after it, so they meet other updates.
+  On a busy port that can cost a sample, to a list that lost none by good timing alone.
 
 ## Rules that must always hold
 1. The controller is never paused or written to. It does just what it would do unwatched.
@@ -19,20 +14,36 @@
 5. The rate that's reported is the rate that I really got.
 6. If the port has room to spare, I lose samples only to updates. If it hasn't, every variable still
    gets its turn.
+7. While the port has room for it before its period ends, a discarded value is read again. A value
+   that can't be read again doesn't hold up one that can.
+8. Merging my variables into one read never shuts out a 1000 Hz variable that separate reads would
+   have left room for.
+9. A number on the screen is never just a part of the true number.
 
 ## Other rules
+- An update counter is a 32-bit word that the controller adds 1 to before an update and again after
+  it. So a value is also discarded when its counter is odd, even if that didn't change.
 - A variable that fits in a word may name a counter too, and is then checked like a wide one.
 - The counter is trusted. If the watch list names the wrong word, torn values get through.
 - A rate above 1000 Hz is refused, since a variable is sampled at most once in a tick.
 - Variables are merged up to one tick's allowance, and only if they don't have different counters. A
   slower one joins a faster read only at half its rate or less, and only if that's no dearer.
+- If that would shut out a variable above 750 Hz, reads are kept short enough to go between the fast
+  ones, and no slower variable lengthens a read above 500 Hz. They stay long if short ones would
+  overload the port.
+- Values that are too long even alone share a read only if it shuts out no more than the first does.
+- Retries take turns with the room that's left over. In the second half of its period, a retry may
+  go ahead of a read that's due later, unless `plan` warns of the port. Such retries take at most
+  half of the idle words.
 - A read isn't interrupted once it has begun. So above about half of the port's capacity, a long
   read or a retry can cost a very fast variable a sample.
-- When the port is too slow, the fastest variables lose samples first.
+- When the port is too slow, the fastest variables lose samples first. But if the reads need no more
+  words than it has, and each fits between the fast ones, the 1000 Hz variables lose none.
 - A period that's still open when the run ends isn't missed. The achieved rate is over the periods
   that have ended or have a sample, and is `-` if there are none.
 - A sample is drawn across its own period, and never held over a missed one.
 - Each chart's scale fits the values that it shows. A NaN or an infinity counts as kept, and is
   marked under the chart instead of being plotted.
 - The same watch list, port, length, window and seed give the same summary, live or not.
+- On the live screen, a name that has a digit is whole or left out, like a number.
 - With `--live`, q or Ctrl-C stops and prints the summary. A signal ends the program without one.

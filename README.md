@@ -41,6 +41,9 @@ there's room, and a period that ends without one is missed. The trace has a gap 
 no sample, and the line under it has a gap wherever any was missed. If a variable has many samples
 to a column, zoom in with `--window 100ms` to see each one. `scope plot --help` lists the options.
 
+With `--live`, the charts are cut to fit the terminal, but each number is shown whole or left out. A
+scale that doesn't fit beside its chart goes after the title.
+
 ## Watch lists
 A watch list is a file, or `-` for standard input, with a line for each variable:
 
@@ -55,6 +58,16 @@ Rates go from 0.001 to 1000 Hz.
 ## The port
 A tick is 1 ms. The port carries `--words` words in each (12 by default), and starting a burst takes
 `--setup` of them (2 by default). The controller runs on between one word and the next.
+
+A read is never interrupted, so a slower one has to go between the fast reads, which are those above
+500 Hz. It can have what they leave of one tick and of the next, and variables are merged only as
+far as fits there. **A value that doesn't fit even alone may lose samples,** however idle the port
+is. It's still read once in each period, which can cost the fast variables a sample, and if it's
+discarded it's read again only if some of them skip a tick.
+
+With the default setup, an aligned 64-bit value needs the fast reads to leave 6 words of a tick, or
+5 if it's next to its counter. A fast variable of one word takes 3. So on the default port, any such
+value fits beside two of those, and none fits beside three.
 
 `scope` exits with 0 even if samples were missed, with 2 for a bad option, watch list or terminal,
 and with 3 if its output couldn't be written.
@@ -80,8 +93,12 @@ Only tested, on generated watch lists and ports:
 - Merging never needs more words than reading each variable alone.
 - If no value is discarded, and the port has room for every read with the longest to spare, no
   sample is missed. However slow the port is, every variable keeps getting its turn.
+- A 1000 Hz variable is read in every tick, if the variables would all fit when read separately.
+- On a port with time to spare, a discarded value that fits between the fast reads is read again
+  before its period ends, whatever else is waiting.
 
-Reading watch lists, decoding values, drawing the traces and the live screen are tested too.
+Reading watch lists, decoding values, drawing the traces and the live screen are tested too. That
+screen is tried on 0 to 100 columns, for any number that's only partly shown.
 
 An hour of examples/arm.watch takes about 2 seconds and 2 MB. Memory grows with the number of
 variables and the width of the charts, and not with the length of the run.

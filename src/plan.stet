@@ -3,7 +3,7 @@
 // It takes the variables fastest first. Each joins the nearby read where it adds the fewest words a
 // second, or starts its own if that's cheaper. A read stops growing at one tick's allowance, since
 // a longer one is likelier to meet an update, and keeps the others waiting. If that plan leaves the
-// fast reads no room, it plans again, and merges only what can go between them.
+// fast reads no room, it plans again, and merges only what can go between them, or else nothing.
 import ./debug_port { Link }
 import ./memory { Word }
 import ./rate { Rate, every_tick }
