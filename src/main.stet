@@ -109,7 +109,11 @@ fn run(options: Options) -> Text {
 }
 
 fn main() -> u8 {
-  options = cli.read<Options>("scope") catch e { return cli.report(e) }
+  options = cli.read<Options>("scope", prints_help: false) catch e {
+    if e.reason is not :help { return cli.report(e) }
+    return print(e.help.map(line => "{line}\n").join(""))
+  }
+
   output = run(options) catch failure {
     return match failure {
       :unreadable(e) => io.report(2, "scope: {e}")
@@ -120,6 +124,11 @@ fn main() -> u8 {
     }
   }
 
+  print(output)
+}
+
+// Returns the exit code.
+fn print(output: Str) -> u8 {
   io.with_stdout(add => add(output)) catch e {
     return io.report(3, "scope: the output is incomplete: {e}")
   }

@@ -35,3 +35,15 @@ expect_text err 'no such file or folder'
 
 expect_exit 0 "$PROGRAM" --help
 expect_text out usage
+
+# Output that can't be written is an error, whether the disk is full or the stream is closed.
+to_full_disk() { "$@" > /dev/full; }
+to_closed_stream() { "$@" >&-; }
+
+for command in map 'plan everything' 'plot everything' --help 'plot --help'; do
+  expect_exit 3 to_closed_stream "$PROGRAM" $command
+  expect_text err 'scope: the output is incomplete'
+
+  expect_exit 3 to_full_disk "$PROGRAM" $command
+  expect_text err 'scope: the output is incomplete: "standard output": the disk is full'
+done
