@@ -1,6 +1,8 @@
 import unicode
 import ./debug_port { DebugPort, Link }
 import ./probe { Probe }
+import ./rate { hertz_text }
+import ./scope { Channel }
 import ./strip { Axis }
 import ./watch_list
 
@@ -10,6 +12,8 @@ const list = """
   電流       0x2004  i16  1000
   uptime     0x4004  u64  700     0x4000
   """
+
+const window = 125
 
 type Ticks = Int where 1 <= it <= 300
 type ChartWidth = Int where 1 <= it <= 70
@@ -23,23 +27,71 @@ fn numbers_in(text: Str) -> List<Text> {
     .filter_map(word => if has_digit(word) { Text(word.trim_chars(ascii_set("()"))) } else { none })
 }
 
-test "on a screen of any size, each number is whole or left out" (
+// As many of a line's parts as fit, from its start.
+fn fitting(parts: [Text], room: Int) -> Text {
+  for taken in reverse 0..parts.size + 1 {
+    if unicode.display_width(parts[..taken].join("")) <= room { return parts[..taken].join("") }
+  }
+
+  ""
+}
+
+// What a variable's lines have to say in this much room, with blanks in place of its trace.
+fn lines_for(channel: Channel, now: Tick, width: Size, height: Size, room: Int) -> List<Text> {
+  (variable, tally) = (channel.variable, channel.tally)
+  latest = tally.latest.map(level => variable.kind.text_of(level)) else "?"
+  achieved = tally.achieved(now).map(millihertz => hertz_text(millihertz)) else "-"
+  var title: List<Text> = [
+    variable.name,
+    " = {latest}",
+    "  ({achieved} of {hertz_text(variable.rate)} Hz)",
+  ]
+
+  // The last label is the baseline's, which stays empty.
+  var labels = List.filled(height + 1, Text(""))
+  levels = channel.strip.columns(now).filter_map(mark => mark.levels)
+  if levels.map(each => each.low).min() is some(least) {
+    low = variable.kind.text_of(least)
+    high = variable.kind.text_of(levels.map(each => each.high).max() else least)
+    labels[height - 1] = " {low}"
+    labels[0] = if height == 1 { " {low} to {high}" } else { " {high}" }
+    if labels.any(label => width + 2 + label.size > room) { title.push("  scale {low} to {high}") }
+  }
+
+  [fitting(title, room)] + labels.map(label => fitting([" ".repeat(width + 2), label], room))
+}
+
+fn time_axis(now: Tick, width: Size, room: Int) -> Text {
+  from = if now > window { "{now - window}ms" } else { "0s" }
+  to = " {max(now, window)}ms"
+  fitting([from, to.pad_start(max(width + 2 - from.size, 0))], room)
+}
+
+test "on a screen of any size, each line has its own numbers, whole, and all of them that fit" (
   ticks: Ticks,
   width: ChartWidth,
   rows: Rows,
 ) {
   link = Link { allowance: 12, setup: 2 }
-  axis = Axis { window: 125, columns: width * chart.dots_across }
+  axis = Axis { window, columns: width * chart.dots_across }
   var scope = Scope.new(watch_list.parse(list), link, axis)
   with DebugPort = Probe.new(link, 1) { scope.run_until(ticks) }
-  true_numbers = numbers_in(report.summary(scope, 2).cut_text(report.legend).0)
+
+  // Three charts of three lines take 17 rows, and of two lines 14.
+  height = if rows >= 17 { 3 } else if rows >= 14 { 2 } else { 1 }
   for columns in 0..=100 {
     shown = frame(scope, 3, columns, rows).trim_prefix(go_home).trim_suffix(erase_below)
     lines = shown.split_text(erase_line_end + "\r\n")
 
     // A line that wrapped would break a number in two.
     expect lines.all(line => unicode.display_width(line) < max(columns, 1))
-    expect lines.flat_map(line => numbers_in(line)).filter(number => not true_numbers.has(number))
-      == []
+
+    room = columns - 1
+    var expected =
+      scope.channels.flat_map(channel => lines_for(channel, ticks, width, height, room))
+    expected.push(time_axis(ticks, width, room))
+    expected.truncate(max(rows - 1, 0))
+    expected.push("q quits")
+    expect lines.map(line => numbers_in(line)) == expected.map(line => numbers_in(line))
   }
 }
