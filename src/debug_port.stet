@@ -21,6 +21,11 @@ pub spec fn carried(bursts: [Burst], link: Link) -> Int {
   bursts.sum(burst => link.setup + burst.count)
 }
 
+// The words that these bursts read, in order.
+pub spec fn words_in(bursts: [Burst]) -> [Int] {
+  bursts.flat_map(burst => range_list(burst.first, burst.first + burst.count))
+}
+
 // One tick's bursts.
 pub type Packet {
   pub readonly link: Link,
@@ -47,6 +52,7 @@ pub fn Packet.add(edit self, word: Word) -> Bool {
     @bursts.last() is some(last) and last.first + last.count - 1 == word
   }
 
+  claim if result { words_in(@bursts) == words_in(old @bursts) + [Int(word)] }
   claim if not result { @bursts == old @bursts }
 
   if @bursts.last() is some(last) and last.first + last.count == word {

@@ -11,6 +11,17 @@ pub data Member { index: Size, variable: Variable, at: Size }
 pub data Read { rate: Rate, words: List<Word>, members: List<Member> }
   where not words.is_empty(), members.all(member => is_covered(member, words))
 
+// The words that a read in the plan fetches.
+pub spec fn words_of(planned: [Read], index: Int) -> [Int] {
+  read = planned.get(index) else return []
+  read.words.map(word => Int(word))
+}
+
+// The words that these reads fetch, one read after another.
+pub spec fn words_of_all(planned: [Read], indexes: [Size]) -> [Int] {
+  indexes.flat_map(index => words_of(planned, index))
+}
+
 // Whether the read fetches all of the member, between two looks at its counter if it has one.
 fn is_covered(member: Member, words: [Word]) -> Bool {
   first = member.variable.first_word()

@@ -7,10 +7,10 @@
 //
 // Retries take turns when no other read is ready. One that's running out of time may be rushed
 // ahead of a read that's due later.
-import ./debug_port { Link, Packet }
+import ./debug_port { Link, Packet, words_in }
 import ./plan
 import ./rate { Tick, every_tick, period_end }
-import ./read as reads { Read }
+import ./read as reads { Read, words_of, words_of_all }
 import ./reserve as reserves { Reserve, is_urgent }
 
 // A read's place in the plan, and when it's released or due.
@@ -37,8 +37,18 @@ pub type Schedule {
   paid_off_at: Tick = 0,          // when the retries that were rushed are paid for
   unfinished: Attempt? = none,
 }
+  claim if @unfinished is some(attempt) { attempt.words_sent > 0 }
+
+// The words that are still to be sent, of a read that has started.
+pub spec fn Schedule.unsent(self, planned: [Read]) -> [Int] {
+  attempt = @unfinished else return []
+  words = words_of(planned, attempt.read)
+  words[min(attempt.words_sent, words.size)..]
+}
 
 pub fn Schedule.new(planned: [Read], link: Link) -> Schedule {
+  claim result.unsent(planned).is_empty()
+
   is_crowded = plan.is_crowded(planned, link)
   has_room = reserves.has_room(planned, link) and planned.any(read => read.rate == every_tick)
   reserve = Reserve.new(if has_room or not is_crowded { planned } else { [] }, link)
@@ -64,10 +74,23 @@ pub fn Schedule.fill(
 ) {
   claim packet.link == old packet.link
 
+  // The packet goes on with the read that was cut short, and then has the words of those that
+  // started. None is skipped, repeated or out of order, in a first try or in a retry.
+  claim (old started).items().is_prefix_of(started.items())
+  claim words_in(packet.bursts) + @unsent(planned)
+    == words_in(old packet.bursts)
+      + (old self).unsent(planned)
+      + words_of_all(planned, started.items()[old started.size..])
+
+  spec owed = words_in(packet.bursts) + @unsent(planned)
   @release(tick, planned)
   @drop_late_retries(tick)
   var has_only_urgent = true
   loop {
+    invariant (old started).items().is_prefix_of(started.items())
+    invariant words_in(packet.bursts) + @unsent(planned)
+      == owed + words_of_all(planned, started.items()[old started.size..])
+
     var attempt = @unfinished else @next_attempt(tick, planned, packet) else return
     read = planned[attempt.read]
     if attempt.words_sent == 0 {
@@ -80,7 +103,12 @@ pub fn Schedule.fill(
       started.push_back(attempt.read)
     }
 
+    spec words = words_of(planned, attempt.read)
     while attempt.words_sent < read.words.size {
+      invariant attempt.words_sent > 0 and words == words_of(planned, attempt.read)
+      invariant words_in(packet.bursts) + words[min(attempt.words_sent, words.size)..]
+        == owed + words_of_all(planned, started.items()[old started.size..])
+
       if not packet.add(read.words[attempt.words_sent]) {
         @unfinished = attempt
         return
@@ -128,6 +156,8 @@ fn Schedule.release(edit self, tick: Tick, planned: [Read]) {
 
 // Returns the attempt that should start next, and leaves it in its queue.
 fn Schedule.next_attempt(self, tick: Tick, planned: [Read], packet: Packet) -> Attempt? {
+  claim if result is some(attempt) { attempt.words_sent == 0 }
+
   if @ready.peek() is some(next) {
     return @rush(next.at, tick, planned, packet) else Attempt { read: next.read, is_retry: false }
   }
@@ -143,6 +173,8 @@ fn Schedule.next_attempt(self, tick: Tick, planned: [Read], packet: Packet) -> A
 // half of the port's idle words, and can't go ahead of a read that's due before they're paid off.
 // So even a value that's always discarded leaves the others time for their own retries.
 fn Schedule.rush(self, deadline: Tick, tick: Tick, planned: [Read], packet: Packet) -> Attempt? {
+  claim if result is some(attempt) { attempt.words_sent == 0 }
+
   if @is_crowded or @idle_words <= 0 { return none }
   var rushed: Attempt? = none, soonest = deadline, queued = @ready_words
   for index in @retries {
