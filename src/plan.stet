@@ -31,6 +31,9 @@ type Planner {
 }
 
 pub fn plan(variables: [Variable], link: Link) -> List<Read> {
+  // A value is never handed to another variable than the one that it was read for.
+  claim every read in result { read.is_for(variables) }
+
   cheapest = plan_by(:freely, variables, link)
   is_hopeless = load(cheapest, link) > link.allowance * every_tick
   if is_hopeless or reserves.has_room(cheapest, link) { return cheapest }
@@ -48,6 +51,8 @@ pub fn plan(variables: [Variable], link: Link) -> List<Read> {
 }
 
 fn plan_by(merging: Merging, variables: [Variable], link: Link) -> List<Read> {
+  claim every read in result { read.is_for(variables) }
+
   var order = List.filled_by(variables.size, index => Size(index))
   var planner = Planner { link, merging }
   order.sort_by(index => (-variables[index].rate, variables[index].address))
@@ -149,6 +154,8 @@ fn Shape.with_variable(self, variable: Variable, link: Link) -> Shape {
 fn Shape.words(self, link: Link) -> List<Word> { reads.route(@counter, @data, link.setup) }
 
 fn Draft.finish(self, variables: [Variable], link: Link) -> Read {
+  claim result.is_for(variables)
+
   words = @shape.words(link)
   data_start = Int(@shape.counter is not none)
   members = @members.map(index => {

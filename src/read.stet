@@ -11,6 +11,11 @@ pub data Member { index: Size, variable: Variable, at: Size }
 pub data Read { rate: Rate, words: List<Word>, members: List<Member> }
   where not words.is_empty(), members.all(member => is_covered(member, words))
 
+// Whether each member is the variable that has its place in this watch list.
+pub spec fn Read.is_for(self, variables: [Variable]) -> Bool {
+  every member in @members { variables.get(member.index) == member.variable }
+}
+
 // The words that a read in the plan fetches.
 pub spec fn words_of(planned: [Read], index: Int) -> [Int] {
   read = planned.get(index) else return []
@@ -22,8 +27,31 @@ pub spec fn words_of_all(planned: [Read], indexes: [Size]) -> [Int] {
   indexes.flat_map(index => words_of(planned, index))
 }
 
+// Whether the words from `at` on are the variable's. If it has a counter, that has to be the word
+// at `before` and the one at `after`, with all of the variable between them.
+pub spec fn has_variable(
+  words: [Int],
+  variable: Variable,
+  before: Int,
+  at: Int,
+  after: Int,
+) -> Bool {
+  end = at + variable.word_count()
+  0 <= before <= at
+    and end - 1 <= after < words.size
+    and every position in at..end {
+      words[position] == variable.address / word_bytes + position - at
+    }
+    and if variable.counter is some(counter) {
+      before < at and end <= after and words[before] == counter and words[after] == counter
+    }
+}
+
 // Whether the read fetches all of the member, between two looks at its counter if it has one.
 fn is_covered(member: Member, words: [Word]) -> Bool {
+  claim result
+    == has_variable(words.map(word => Int(word)), member.variable, 0, member.at, words.size - 1)
+
   first = member.variable.first_word()
   end = member.at + member.variable.last_word() - first + 1
   if end > words.size { return false }
@@ -90,6 +118,12 @@ pub fn Member.value(self, fetched: [u32]) -> u64? {
   claim (result is none)
     == (@variable.counter is not none
       and (fetched[0] != fetched[fetched.size - 1] or fetched[0] % 2 == 1))
+
+  // A value that's kept is made of the member's own words, and no others.
+  claim if result is some(bits) {
+    @at + @variable.word_count() <= fetched.size
+      and bits == @variable.bits_in(fetched[@at..@at + @variable.word_count()])
+  }
 
   if @variable.counter is not none and not is_undisturbed(fetched[0], fetched[fetched.size - 1]) {
     return none

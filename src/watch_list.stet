@@ -13,6 +13,18 @@ pub fn Variable.first_word(self) -> Word { @address / word_bytes }
 
 pub fn Variable.last_word(self) -> Word { (@address + @kind.bytes - 1) / word_bytes }
 
+// How many words the variable lies in.
+pub spec fn Variable.word_count(self) -> Int {
+  (@address % word_bytes + @kind.bytes).ceil_div(word_bytes)
+}
+
+// The 64 bits from the variable's address on, given the contents of the words that it lies in.
+pub spec fn Variable.bits_in(self, words: [u32]) -> u64 {
+  number =
+    Int(words.get(0) else 0) + (Int(words.get(1) else 0) << 32) + (Int(words.get(2) else 0) << 64)
+  u64((number >> (8 * (@address % word_bytes))) % (1 << 64))
+}
+
 pub table Problem | message: LogLine {
   wrong_fields    | "expected NAME ADDRESS TYPE HERTZ, and then a counter's address if it has one"
   bad_name        | "the name has a control character"
