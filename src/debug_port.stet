@@ -14,6 +14,7 @@ pub port DebugPort {
   // Spends one tick reading the bursts in order, and appends their words. The controller runs on
   // between one word and the next.
   transfer(bursts: [Burst], edit words: List<u32>)
+    claim (old words).is_prefix_of(words) and words.size == old words.size + words_in(bursts).size
 }
 
 // The words that the port carries for these bursts.

@@ -1,9 +1,12 @@
 // Drives the debug port a tick at a time, and turns the words that come back into readings.
-import ./debug_port { DebugPort, Link, Packet }
+part proofs/sampler
+
+import ./debug_port { DebugPort, Link, Packet, words_in }
 import ./plan
 import ./rate { Tick, period_end }
-import ./read { Read }
+import ./read { Member, Read, has_variable, words_of, words_of_all }
 import ./schedule { Schedule }
+import ./transcript { Transcript }
 import ./value { Level }
 import ./watch_list { Variable }
 
@@ -21,10 +24,25 @@ pub type Sampler {
   started: Deque<Size> = Deque(),  // the reads that `fetched` has words for, in order
   fetched: List<u32> = [],
   fetched_at: List<Tick> = [],
+  pub readonly variables: ProofOnly<List<Variable>>,
+  pub readonly transcript: ProofOnly<Transcript> =
+    proof_only(Transcript { words: [], ticks: [], values: [] }),
+}
+  claim every read in @planned { read.is_for(@variables) }
+  claim @transcript.ends_with(@fetched, @fetched_at)
+  claim every tick in @transcript.ticks { tick < @now }
+  // The words that are held, and those still to be sent, are those of the reads that have started.
+  claim @transcript.words[@transcript.words.size - @fetched.size..] + @schedule.unsent(@planned)
+    == words_of_all(@planned, @started.items())
+
+// Whether the port really carried this reading, and of the variable that it's for.
+pub spec fn Reading.is_true(self, variables: [Variable], transcript: Transcript) -> Bool {
+  variables.get(@index) is some(variable) and transcript.shows(variable, @tick, @level)
 }
 
 pub fn Sampler.new(variables: [Variable], link: Link) -> Sampler {
   claim result.packet.link == link
+  claim result.variables == variables and result.now == 0
 
   planned = plan.plan(variables, link)
   Sampler {
@@ -32,6 +50,7 @@ pub fn Sampler.new(variables: [Variable], link: Link) -> Sampler {
     schedule: Schedule.new(planned, link),
     planned,
     due_at: List.filled(variables.size, Tick(0)),
+    variables: proof_only(variables),
   }
 }
 
@@ -44,17 +63,70 @@ pub fn Sampler.tick(edit self, edit readings: List<Reading>) {
   }
 
   claim @packet.link == old @packet.link
+  claim @variables == old @variables and @now == old @now + 1
+
+  // The transcript gains just the words that the port was asked for, in this tick.
+  claim every DebugPort.transfer(bursts, _) returned _ {
+    @transcript.words == old @transcript.words + words_in(bursts)
+      and @transcript.ticks == old @transcript.ticks + words_in(bursts).map(_ => Int(old @now))
+  }
+
+  claim (old @transcript.values).is_prefix_of(@transcript.values)
+
+  // Each new reading is its own variable's words, and is kept only if its counter was even and the
+  // same on both sides of them. That holds however the read was merged, split or made again.
+  claim (old readings).is_prefix_of(readings)
+  claim every at in old readings.size..readings.size {
+    readings[at].is_true(@variables, @transcript) and readings[at].tick < @now
+  }
 
   @packet.clear()
   @schedule.fill(@now, @planned, edit @packet, edit @started)
   DebugPort.transfer(@packet.bursts, edit @fetched)
+  @transcript = proof_only(
+    Transcript {
+      words: @transcript.words + words_in(@packet.bursts),
+      ticks: @transcript.ticks + words_in(@packet.bursts).map(_ => Int(@now)),
+      values: @transcript.values + @fetched[@fetched_at.size..],
+    }
+  )
+
   @fetched_at.grow_to(@fetched.size, @now)
   @words_carried += @packet.used
 
+  spec start = @transcript.words.size - @fetched.size
+  spec unsent = @schedule.unsent(@planned)
   var delivered = 0
-  while @started.first() is some(read) and delivered + @planned[read].words.size <= @fetched.size {
-    @deliver(read, delivered, edit readings)
-    delivered += @planned[read].words.size
+  while @started.first() is some(index)
+      and delivered + @planned[index].words.size <= @fetched.size {
+    invariant 0 <= delivered <= @fetched.size and @schedule.unsent(@planned) == unsent
+    invariant @transcript.words[start + delivered..] + unsent
+      == words_of_all(@planned, @started.items())
+    invariant every at in old readings.size..readings.size {
+      readings[at].is_true(@variables, @transcript) and readings[at].tick <= @now
+    }
+
+    read = @planned[index]
+    end = delivered + read.words.size
+    prove words_of_all(@planned, @started.items())
+      == words_of(@planned, index) + words_of_all(@planned, @started.items()[1..])
+    prove @transcript.words[start + delivered..start + end] == words_of(@planned, index)
+    spec earlier = readings.size
+    (words, ticks) = (@fetched[delivered..end], @fetched_at[delivered..end])
+    has_discarded = deliver(read, words, ticks, edit @due_at, edit readings)
+    prove every at in earlier..readings.size {
+      readings[at].is_true(@variables, @transcript) and readings[at].tick <= @now
+    } by {
+      delivery_is_true(readings[at], read, words, ticks, @variables, @transcript, start + delivered)
+    }
+
+    if has_discarded {
+      @schedule.retry(index, period_end(read.rate, @now))
+    } else {
+      @schedule.cancel_retry(index)
+    }
+
+    delivered = end
     @started.pop_front()
   }
 
@@ -63,26 +135,45 @@ pub fn Sampler.tick(edit self, edit readings: List<Reading>) {
   @now += 1
 }
 
-// Hands out the values of a finished read, whose words begin at `from` in `fetched`.
-fn Sampler.deliver(edit self, index: Size, from: Size, edit readings: List<Reading>) {
-  read = @planned[index]
-  words = @fetched[from..from + read.words.size]
+// Hands out the values of a finished read, given its words and the tick that each came in. Returns
+// whether any was discarded.
+fn deliver(
+  read: Read,
+  words: [u32],
+  ticks: [Tick],
+  edit due_at: [Tick],
+  edit readings: List<Reading>,
+) -> Bool {
+  claim (old readings).is_prefix_of(readings)
+  claim every at in old readings.size..readings.size {
+    any member in read.members { readings[at].is_of(member, words, ticks) }
+  }
+
   var has_discarded = false
   for member in read.members {
-    tick = @fetched_at[from + member.at]
-    if tick < @due_at[member.index] { continue }
+    tick = ticks[member.at]
+    if tick < due_at[member.index] { continue }
     level = member.value(words).map(bits => member.variable.kind.level(bits))
     readings.push(Reading { index: member.index, tick, level })
     if level is none {
       has_discarded = true
     } else {
-      @due_at[member.index] = period_end(member.variable.rate, tick)
+      due_at[member.index] = period_end(member.variable.rate, tick)
     }
   }
 
-  if has_discarded {
-    @schedule.retry(index, period_end(read.rate, @now))
-  } else {
-    @schedule.cancel_retry(index)
+  has_discarded
+}
+
+// Whether this is the member's reading, from its read's words and their ticks.
+spec fn Reading.is_of(self, member: Member, words: [u32], ticks: [Tick]) -> Bool {
+  end = member.at + member.variable.word_count()
+  if @index != member.index or ticks.get(member.at) != @tick or words.is_empty() { return false }
+  if member.variable.counter is not none
+      and (words[0] != words[words.size - 1] or words[0] % 2 == 1) {
+    return @level is none
   }
+
+  end <= words.size
+    and @level == member.variable.kind.level(member.variable.bits_in(words[member.at..end]))
 }

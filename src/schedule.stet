@@ -114,6 +114,8 @@ pub fn Schedule.fill(
         return
       }
 
+      prove words[attempt.words_sent..]
+        == [Int(read.words[attempt.words_sent])] + words[attempt.words_sent + 1..]
       attempt.words_sent += 1
     }
 
