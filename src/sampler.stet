@@ -25,6 +25,7 @@ pub type Sampler {
   fetched: List<u32> = [],
   fetched_at: List<Tick> = [],
   pub readonly variables: ProofOnly<List<Variable>>,
+  pub readonly given: ProofOnly<List<Reading>> = proof_only([]),  // every reading so far
   pub readonly transcript: ProofOnly<Transcript> =
     proof_only(Transcript { words: [], ticks: [], values: [] }),
 }
@@ -42,7 +43,7 @@ pub spec fn Reading.is_true(self, variables: [Variable], transcript: Transcript)
 
 pub fn Sampler.new(variables: [Variable], link: Link) -> Sampler {
   claim result.packet.link == link
-  claim result.variables == variables and result.now == 0
+  claim result.variables == variables and result.now == 0 and result.given.is_empty()
 
   planned = plan.plan(variables, link)
   Sampler {
@@ -76,6 +77,7 @@ pub fn Sampler.tick(edit self, edit readings: List<Reading>) {
   // Each new reading is its own variable's words, and is kept only if its counter was even and the
   // same on both sides of them. That holds however the read was merged, split or made again.
   claim (old readings).is_prefix_of(readings)
+  claim @given == old @given + readings[old readings.size..]
   claim every at in old readings.size..readings.size {
     readings[at].is_true(@variables, @transcript) and readings[at].tick < @now
   }
@@ -132,6 +134,7 @@ pub fn Sampler.tick(edit self, edit readings: List<Reading>) {
 
   @fetched.remove_range(0, delivered)
   @fetched_at.remove_range(0, delivered)
+  @given = proof_only(@given + readings[old readings.size..])
   @now += 1
 }
 

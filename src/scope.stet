@@ -1,20 +1,79 @@
 // Watches variables, and keeps what there is to show of each.
 import ./debug_port { Link }
-import ./rate { Tick, period_at }
+import ./rate { Tick, every_tick, period_at }
 import ./sampler { Reading, Sampler }
-import ./strip { Axis, Mark, Strip }
+import ./strip { Axis, Mark, Strip, missed_until }
 import ./tally { Tally }
 import ./watch_list { Variable }
 
-pub data Channel { variable: Variable, tally: Tally, strip: Strip }
+pub type Channel {
+  pub readonly variable: Variable,
+  pub readonly tally: Tally,
+  pub readonly strip: Strip,
+  readings: ProofOnly<List<Reading>> = proof_only([]),  // all that it has recorded
+}
+  claim @tally.rate == @variable.rate and @strip.rate == @variable.rate
+  // Each reading is counted once, as kept or as discarded.
+  claim @tally.kept == @readings.count(reading => reading.level is not none)
+  claim @tally.discarded == @readings.count(reading => reading.level is none)
+  claim @tally.latest == @readings.filter(reading => reading.level is not none).last()?.level
+  // Each value that's kept is its period's mark, and every other period is a miss.
+  claim every reading in @readings {
+    reading.level is none
+      or any period, mark in @strip.periods { is_marked(reading, @variable, period, mark) }
+  }
+  claim every period, mark in @strip.periods {
+    mark == Mark { has_miss: true }
+      or any reading in @readings { is_marked(reading, @variable, period, mark) }
+  }
+  // The table and the chart agree.
+  claim @tally.next_period == @strip.periods.size
+  claim @tally.kept == @strip.periods.count(mark => not mark.has_miss)
+
+// Whether the reading has a value, and this is its period and its mark.
+spec fn is_marked(reading: Reading, variable: Variable, period: Int, mark: Mark) -> Bool {
+  level = reading.level else return false
+  period == reading.tick * variable.rate / every_tick
+    and mark
+      == if variable.kind.is_finite(level) {
+        Mark.of_level(level)
+      } else {
+        Mark { has_non_finite: true }
+      }
+}
+
+// The table's count of misses is the number of periods that the chart marks with one.
+pub proof fn misses_agree(channel: Channel, now: Tick) {
+  spec periods = missed_until(channel.strip.periods, now * channel.variable.rate / every_tick)
+  claim channel.tally.missed(now) == periods.count(mark => mark.has_miss)
+  claim channel.tally.wanted(now) == periods.size
+}
 
 pub type Scope {
   pub readonly axis: Axis,
   pub readonly sampler: Sampler,
   pub readonly channels: List<Channel>,
 }
+  // Each variable has a channel, which has recorded all of its readings and no others.
+  claim @channels.size == @sampler.variables.size
+  claim every index, channel in @channels {
+    channel.variable == @sampler.variables[index]
+      and channel.has_recorded(@sampler.given, index)
+      and channel.is_current(@axis, @sampler.now)
+  }
+
+spec fn Channel.has_recorded(self, readings: [Reading], index: Int) -> Bool {
+  @readings == readings.filter(reading => reading.index == index)
+}
+
+// Whether it's drawn on this axis, and has no mark for a period that's still to begin.
+spec fn Channel.is_current(self, axis: Axis, now: Tick) -> Bool {
+  @strip.axis == axis and @strip.periods.size <= now * @variable.rate / every_tick + 1
+}
 
 pub fn Scope.new(variables: [Variable], link: Link, axis: Axis) -> Scope {
+  claim result.sampler.variables == variables and result.sampler.packet.link == link
+
   Scope {
     axis,
     sampler: Sampler.new(variables, link),
@@ -29,15 +88,42 @@ pub fn Scope.new(variables: [Variable], link: Link, axis: Axis) -> Scope {
 pub fn Scope.now(self) -> Tick { @sampler.now }
 
 pub fn Scope.run_until(edit self, end: Tick) {
+  claim @sampler.now == max(end, old @sampler.now)
+  claim @sampler.variables == old @sampler.variables
+    and @sampler.packet.link == old @sampler.packet.link
+
   var readings = List<Reading>()
   while @sampler.now < end {
+    invariant @channels.size == @sampler.variables.size
+    invariant every index, channel in @channels {
+      channel.variable == @sampler.variables[index]
+        and channel.has_recorded(@sampler.given, index)
+        and channel.is_current(@axis, @sampler.now)
+    }
+
+    spec earlier = @sampler.given
     readings.clear()
     @sampler.tick(edit readings)
-    for reading in readings { @channels[reading.index].record(reading) }
+    for done, reading in readings {
+      invariant @channels.size == @sampler.variables.size
+      invariant every index, channel in @channels {
+        channel.variable == @sampler.variables[index]
+          and channel.has_recorded(earlier + readings[..done], index)
+          and channel.is_current(@axis, @sampler.now)
+      }
+
+      @channels[reading.index].record(reading)
+    }
   }
 }
 
 fn Channel.record(edit self, reading: Reading) {
+  claim @readings == old @readings + [reading]
+  claim @variable == old @variable and @strip.axis == old @strip.axis
+  claim @strip.periods.size
+    <= max(old @strip.periods.size, reading.tick * @variable.rate / every_tick + 1)
+
+  @readings = proof_only(@readings + [reading])
   level = reading.level else return @tally.discard()
   period = period_at(@variable.rate, reading.tick)
   @tally.keep(period, level)

@@ -120,7 +120,7 @@ pub fn Strip.add(edit self, period: Size, mark: Mark) {
 
 // Returns the columns that the chart shows at this time. Any that are still to come are empty.
 pub fn Strip.columns(self, now: Tick) -> List<Mark> {
-  require @next_period <= period_at(@rate, now) + 1
+  proved require @periods.size <= period_at(@rate, now) + 1
 
   // A column has a miss just if one of its periods ended without a sample. Its lowest and highest
   // levels are those of its own periods' samples, so none is held over or made up.
