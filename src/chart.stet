@@ -87,8 +87,19 @@ fn braille(cells: [u8]) -> Text {
 }
 
 fn baseline(marks: [Mark]) -> Text {
+  claim utf8_chars(result).size == marks.size / 2
+  claim every cell, char in utf8_chars(result) {
+    (char == ' ') == (marks[2 * cell].has_miss or marks[2 * cell + 1].has_miss)
+  }
+
   var line = ""
-  for at in 0..marks.size by dots_across {
+  for cell in 0..marks.size / dots_across {
+    invariant utf8_chars(line).size == cell
+    invariant every done, char in utf8_chars(line) {
+      (char == ' ') == (marks[2 * done].has_miss or marks[2 * done + 1].has_miss)
+    }
+
+    at = cell * dots_across
     line.push_char(baseline_under(marks[at], marks[at + 1]))
   }
 
