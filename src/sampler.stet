@@ -63,6 +63,11 @@ pub fn Sampler.tick(edit self, edit readings: List<Reading>) {
     debug_port.carried(bursts, old @packet.link) <= old @packet.link.allowance
   }
 
+  // The summary's count of words is what the port really carried.
+  claim every DebugPort.transfer(bursts, _) returned _ {
+    @words_carried == old @words_carried + debug_port.carried(bursts, @packet.link)
+  }
+
   claim @packet.link == old @packet.link
   claim @variables == old @variables and @now == old @now + 1
 
