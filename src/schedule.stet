@@ -5,7 +5,7 @@
 // that's overdue keeps its deadline, so it can't starve, but it follows the 1000 Hz reads if the
 // port has room for them all.
 //
-// Retries take turns when no other read is ready. One that's running out of time may be rushed
+// Retries take turns when no other read can start. One that's running out of time may be rushed
 // ahead of a read that's due later.
 import ./debug_port { Link, Packet, words_in }
 import ./plan
@@ -92,11 +92,17 @@ pub fn Schedule.fill(
       == owed + words_of_all(planned, started.items()[old started.size..])
 
     var attempt = @unfinished else @next_attempt(tick, planned, packet) else return
+
+    // A read that can get no better chance than this has to start, whatever it delays. If it waits
+    // for the next tick, the rest of this one is free for a retry that ends in it.
+    may_wait = attempt.words_sent == 0 and not has_only_urgent and not attempt.is_retry
+    if may_wait and @would_delay_urgent(attempt.read, packet) {
+      short = @retries.first_where(index => @jobs[index].cost <= packet.room()) else return
+      attempt = Attempt { read: short, is_retry: true }
+    }
+
     read = planned[attempt.read]
     if attempt.words_sent == 0 {
-      // A read that can get no better chance than this has to start, whatever it delays.
-      may_wait = not has_only_urgent and not attempt.is_retry
-      if may_wait and @would_delay_urgent(attempt.read, packet) { return }
       if not packet.add(read.words[0]) { return }
       attempt.words_sent = 1
       @dequeue(attempt)

@@ -44,6 +44,13 @@ test "a read waits for a fresh tick if it would crowd out an urgent one" {
   expect bench.run(4) == "100+1 200+1 225+1|100+1 0+7|0+1 100+1|100+1"
 }
 
+test "while a read waits for a fresh tick, a retry can have the rest of this one" {
+  var bench = Bench.new("u 400 u32 1000\na 40 u32 100\np 800 u32 50\nq 900 u32 50\nx 4 f64 10 0", 9)
+  expect bench.run(1) == "100+1 10+1 200+1"
+  bench.schedule.retry(1, 10)
+  expect bench.run(3) == "100+1 225+1 10+1|100+1 0+3|0+1 100+1"
+}
+
 test "a retry waits for the reads that haven't had a turn" {
   var bench = Bench.new("a 40 u32 100\nb 80 u32 50", 3)
   expect bench.run(1) == "10+1"
