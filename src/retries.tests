@@ -37,6 +37,7 @@ table Pace | rate: Rate {
   hz_100   | 100_000
   hz_50    | 50_000
   hz_20    | 20_000
+  hz_5     | 5_000
 }
 
 table FastPace | rate: Rate {
@@ -170,4 +171,76 @@ test "room isn't wasted in a tick that a long read has to let go by" {
     Block { paces: [:hz_50, :hz_200], is_far: true, is_wide: true },
   ]
   expect_no_room_was_wasted(blocks, [:hz_600, :hz_600, :hz_1000], 2, 3, 10, 0)
+}
+
+test "on a port with room for everything, a value is read again in each tick until it's kept" (
+  blocks: Blocks,
+  fast: FastPaces,
+  setup: SmallSetup,
+  odds: Percent,
+  seed: u64,
+) {
+  variables = variables_for(blocks, fast)
+  (outcomes, _) = run(variables, Link { allowance: 500, setup }, odds, seed)
+  for index, variable in variables {
+    own = outcomes.map(outcome => outcome.reading).filter(reading => reading.index == index)
+    periods = own.chunks_by(reading => period_of(variable, reading.tick)).list()
+    for period in 0..period_of(variable, ticks) {
+      tries = periods[period]
+      last = tries[tries.size - 1]
+      expect period_of(variable, last.tick) == period
+      expect every at in 1..tries.size {
+        tries[at - 1].level is none and tries[at].tick == tries[at - 1].tick + 1
+      }
+
+      expect last.level is not none or period_of(variable, last.tick + 1) > period
+    }
+  }
+}
+
+type Count = Int where 1 <= it <= 3
+type SlowCount = Int where 0 <= it <= 12
+type FastCount = Int where 0 <= it <= 3
+type Extra = Int where 0 <= it <= 4
+
+test "merged values that are discarded again and again don't wait for slower ones" (
+  pace: Pace,
+  count: Count,
+  is_far: Bool,
+  slow_count: SlowCount,
+  fast_count: FastCount,
+  setup: SmallSetup,
+  extra: Extra,
+) {
+  quick = Block { paces: List.filled(count, pace), is_far, is_wide: true }
+  slow = List.filled(slow_count, Block { paces: [:hz_5], is_far: true, is_wide: true })
+  variables = variables_for([quick] + slow, List.filled(fast_count, FastPace.hz_1000))
+
+  // The quick values fit in one tick beside the fast ones, with their counter on each side.
+  link = Link { allowance: fast_count * (setup + 1) + 3 * setup + 2 + 2 * count + extra, setup }
+  expect plan.plan(variables, link)
+    .any(read => read.members.count(member => member.index < count) == count)
+
+  // A retry may take two ticks, and has priority only in the second half of its period.
+  discards = min(1_000_000 / pace.rate / 4, 3)
+  var port = Restless { link }, sampler = Sampler.new(variables, link), readings = List<Reading>()
+  for tick in 0..ticks {
+    period = period_of(variables[0], tick)
+    tries = readings.count(
+      reading => reading.index == 0 and period_of(variables[0], reading.tick) == period
+    )
+
+    // The slow values are discarded for half of their period. If that went on to its end, their
+    // retries would be as pressing as any, and would rightly take their turns.
+    port.odd = if tick < 100 { List.filled_by(slow_count, at => counter_of(at + 1)) } else { [] }
+    if tries < discards { port.odd.push(counter_of(0)) }
+    with DebugPort = edit port { sampler.tick(edit readings) }
+  }
+
+  for index in 0..variables.size {
+    kept = readings.filter(reading => reading.index == index and reading.level is not none)
+    ended = period_of(variables[index], ticks)
+    expect kept.map(reading => period_of(variables[index], reading.tick)).first_items(ended)
+      == List.filled_by(ended, period => period)
+  }
 }
