@@ -116,6 +116,17 @@ test "plot reports the rate that each variable got" with scenarios {
   })
 }
 
+test "plot keeps to the port that's asked for, and its seed picks the noise" with scenarios {
+  with_tool(() => {
+    // With this setup, a tick has room for only one of the two.
+    expect run_command("plot - --words 7 --setup 4 --for 10ms", input: two_fast).stdout
+      .ends_with("In 10 ticks, the port carried 50 of the 70 words that it allows.\n")
+
+    plots = [1, 1, 2].map(seed => run_command("plot - --for 50ms --seed {seed}", input: current))
+    expect plots[0] == plots[1] and plots[0] != plots[2]
+  })
+}
+
 test "plot draws a chart for each variable" with scenarios {
   with_tool(() => {
     expected = """

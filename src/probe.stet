@@ -18,9 +18,14 @@ pub Probe is DebugPort {
     // Whatever is read, the controller runs for the whole tick.
     claim @controller.micros == old @controller.micros + tick_micros
 
+    // The port checks its own allowance, whatever the sampler was told that it is.
+    claim debug_port.carried(bursts, @link) <= @link.allowance
+
     start = @controller.micros
     var carried = 0
-    for burst in bursts {
+    for done, burst in bursts {
+      invariant carried == debug_port.carried(bursts[..done], @link) <= @link.allowance
+
       carried += @link.setup
       if carried + burst.count > @link.allowance { panic("the port's allowance was exceeded") }
       for offset in 0..burst.count {
