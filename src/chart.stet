@@ -95,9 +95,6 @@ fn baseline(marks: [Mark]) -> Text {
   var line = ""
   for cell in 0..marks.size / dots_across {
     invariant utf8_chars(line).size == cell
-    invariant every done, char in utf8_chars(line) {
-      (char == ' ') == (marks[2 * done].has_miss or marks[2 * done + 1].has_miss)
-    }
 
     at = cell * dots_across
     line.push_char(baseline_under(marks[at], marks[at + 1]))

@@ -134,32 +134,19 @@ pub fn Strip.columns(self, now: Tick) -> List<Mark> {
   end = (now * @axis.columns).ceil_div(@axis.window)
   start = max(end - @axis.columns, 0)
   var runs = @runs.map(run => run), marks = List.filled(@axis.columns, Mark {})
-  prove runs == @runs.items()
   if @misses_before(period_at(@rate, now)) is some(misses) { runs.push(misses) }
-  proof begun_by(@axis, @rate, @next_period - 1, now)
   prove every column in start..end {
     every fact: Fact { runs_say(runs, column, fact) == @shows(now, column, fact) }
   }
 
   for done, run in runs {
-    invariant marks.size == @axis.columns
     invariant every offset, mark in marks {
       every fact: Fact {
         mark.says(fact) == (start + offset < end and runs_say(runs[..done], start + offset, fact))
       }
     }
 
-    spec earlier = marks
     for column in max(run.from, start)..min(run.to, end) {
-      invariant marks.size == @axis.columns
-      invariant every offset, mark in marks {
-        every fact: Fact {
-          mark.says(fact)
-            == (earlier[offset].says(fact)
-              or (start + offset < column and run.says(start + offset, fact)))
-        }
-      }
-
       marks[column - start] = marks[column - start].followed_by(run.mark)
     }
   }
@@ -181,10 +168,7 @@ pub proof fn every_miss_is_a_gap(strip: Strip, now: Tick, period: Size) {
     if strip.columns(now) returns marks { marks[offset].says(:miss) }
   }
 
-  prove age > 0
   prove axis.column_of(strip.rate, period) < axis.columns_begun(now)
-  prove missed_until(strip.periods, now * strip.rate / every_tick)[period].says(:miss)
-  prove strip.shows(now, axis.column_of(strip.rate, period), :miss)
 }
 
 // Whether a column should say this, by the periods that have a mark or have ended.

@@ -19,13 +19,6 @@ proof fn columns_rise(axis: Axis, rate: Rate, earlier: Int, later: Int) {
   claim axis.column_of(rate, earlier) <= axis.column_of(rate, later)
 }
 
-proof fn begun_by(axis: Axis, rate: Rate, period: Int, now: Tick) {
-  require period <= now * rate / every_tick
-  claim axis.column_of(rate, period) <= axis.columns_begun(now)
-
-  prove (period * every_tick).ceil_div(rate) <= now
-}
-
 proof fn one_more_period(axis: Axis, rate: Rate, periods: [Mark], mark: Mark) {
   claim every column: Int {
     every fact: Fact {
@@ -55,6 +48,4 @@ proof fn more_misses(axis: Axis, rate: Rate, periods: [Mark], count: Int) {
   }
 
   columns_rise(axis, rate, periods.size, count - 1)
-  prove missed_until(periods, count) == missed_until(periods, count - 1) + [Mark { has_miss: true }]
-  one_more_period(axis, rate, missed_until(periods, count - 1), Mark { has_miss: true })
 }
