@@ -35,6 +35,8 @@
 - Retries take turns with the room that's left over. In the second half of its period, a retry may
   go ahead of a read that's due later, unless `plan` warns of the port. Such retries take at most
   half of the idle words.
+- A retry is of the whole read, so it needs room for all of the variables that were merged in it.
+  While a long read waits for the next tick, a retry is made only if it ends in this one.
 - A read isn't interrupted once it has begun. So above about half of the port's capacity, a long
   read or a retry can cost a very fast variable a sample.
 - When the port is too slow, the fastest variables lose samples first. But if the reads need no more
@@ -42,6 +44,8 @@
 - A period that's still open when the run ends isn't missed. The achieved rate is over the periods
   that have ended or have a sample, and is `-` if there are none.
 - A sample is drawn across its own period, and never held over a missed one.
+- A chart scrolls by whole columns, two to a character. So in a run that's longer than the window, up
+  to a column's worth of the window's start may be off its edge. The table counts misses there too.
 - Each chart's scale fits the values that it shows. A NaN or an infinity counts as kept, and is
   marked under the chart instead of being plotted.
 - The same watch list, port, length, window and seed give the same summary, live or not.

@@ -75,30 +75,51 @@ and with 3 if its output couldn't be written.
 ## What's proved, and what's tested
 The port has no operation that writes or halts, and the controller's memory is private to it.
 
-Proved:
-- The port is used once in each of the scope's ticks, and never for more than the allowance that the
-  sampler was given.
-- Whatever is read in a tick, the controller's clock moves on by exactly that tick. That it does the
+Proved, for calls that return:
+- **The port** is used once in each of the scope's ticks, and never for more than the allowance that
+  the sampler was given. The count of words carried is the true one.
+- **The controller's clock** moves on by exactly one tick, whatever is read in it. That it does the
   same work as an unwatched twin is only tested.
-- A value is discarded just when it has a counter, and the first and last words of its read differ
-  or are odd. That those two words are its counter, with all of the value between them, is checked
-  on every plan.
-- From the count of samples kept, the achieved rate is right to a thousandth of a hertz, rounded
-  down. It equals the wanted rate only if none was missed. The counting itself is only tested.
-- The line under a chart has a gap just where a column is marked with a miss. Putting misses in the
-  right columns is only tested, against a plain model.
+- **Each value that's kept** is made of its own variable's words as the port returned them, and is
+  dated by the tick that the first came in. If it has a counter, that was read before and after
+  them, and was even and the same. This holds for reads that are merged, split over ticks or made
+  again. A value is discarded only if the two looks in its own read differ or are odd. That every
+  read is made and yields its values is only tested, and so is turning their bits into numbers.
+- **The counts** of kept and discarded values take in each of a variable's readings once, and no
+  other's. The count of misses is the number of periods that ended without a value.
+- **The achieved rate** is right to a thousandth of a hertz, rounded down. It equals the wanted rate
+  only if none was missed.
+- **A chart's column** is marked with a miss just if one of its periods was missed, and the line
+  under the chart is built with a gap just there. A column's lowest and highest values are those of
+  its own periods. Every miss is in some column if the run fits in the window. Otherwise that holds
+  for all of the window but its oldest column's worth. Drawing the trace is only tested.
+- **A line of the live screen** is never cut inside a piece that's marked as whole, and has every
+  piece up to the first that doesn't fit. That each number is marked so is only tested.
+
+The proofs stop short of the printed text. Putting each count, rate and chart beside the right name
+is only tested.
+
+Checked as it runs, where a failure would stop the program:
+- Each planned read has all of its variables' words, between two looks at their counter.
+- The simulated port is never asked for more than its own allowance.
+- No variable gets two samples in a period.
 
 Only tested, on generated watch lists and ports:
 - Every value that's kept was whole, and was in memory in the tick that it's plotted for.
+- The printed table, titles, scales and gaps are what a plain model makes of the readings.
 - Merging never needs more words than reading each variable alone.
 - If no value is discarded, and the port has room for every read with the longest to spare, no
   sample is missed. However slow the port is, every variable keeps getting its turn.
 - A 1000 Hz variable is read in every tick, if the variables would all fit when read separately.
 - On a port with time to spare, a discarded value that fits between the fast reads is read again
-  before its period ends, whatever else is waiting.
+  before its period ends, even while slower ones are waiting.
+- However busy the port is, a discarded value is given up on only if no later tick of its period had
+  the idle words for its read, alone or with a next tick that only the fast variables used. That's
+  tried on merged wide values, at 5 to 250 Hz, with retries that are discarded too.
 
-Reading watch lists, decoding values, drawing the traces and the live screen are tested too. That
-screen is tried on 0 to 100 columns, for any number that's only partly shown.
+Reading watch lists, the live screen and the exit codes are tested too, but for a terminal that
+fails while in use. That screen is tried with one list, on 0 to 100 columns and 0 to 30 rows. Each
+line has to show its own numbers, whole, and all of them that fit.
 
 An hour of examples/arm.watch takes about 2 seconds and 2 MB. Memory grows with the number of
 variables and the width of the charts, and not with the length of the run.
