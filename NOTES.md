@@ -44,8 +44,9 @@
 - A period that's still open when the run ends isn't missed. The achieved rate is over the periods
   that have ended or have a sample, and is `-` if there are none.
 - A sample is drawn across its own period, and never held over a missed one.
-- A chart scrolls by whole columns, two to a character. So in a run that's longer than the window, up
-  to a column's worth of the window's start may be off its edge. The table counts misses there too.
+- A chart scrolls by whole columns, two to a character. So in a run that's longer than the window,
+  up to a column's worth of the window's start may be off its edge. The table still counts any
+  misses there.
 - Each chart's scale fits the values that it shows. A NaN or an infinity counts as kept, and is
   marked under the chart instead of being plotted.
 - The same watch list, port, length, window and seed give the same summary, live or not.

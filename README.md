@@ -92,7 +92,8 @@ Proved, for calls that return:
 - **A chart's column** is marked with a miss just if one of its periods was missed, and the line
   under the chart is built with a gap just there. A column's lowest and highest values are those of
   its own periods. Every miss is in some column if the run fits in the window. Otherwise that holds
-  for all of the window but its oldest column's worth. Drawing the trace is only tested.
+  for all of the window but its oldest column's worth. Telling which values are finite, and drawing
+  the trace, are only tested.
 - **A line of the live screen** is never cut inside a piece that's marked as whole, and has every
   piece up to the first that doesn't fit. That each number is marked so is only tested.
 

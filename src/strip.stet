@@ -46,6 +46,10 @@ pub spec fn Mark.says(self, fact: Fact) -> Bool {
 }
 
 pub fn Mark.of_level(level: Level) -> Mark {
+  // The scope's claims call this too, so they wouldn't notice a slip in it.
+  claim not result.has_miss and not result.has_non_finite
+  claim result.levels is some(levels) and levels.low == level == levels.high
+
   Mark { levels: Levels { low: level, high: level, last: level } }
 }
 
