@@ -207,6 +207,10 @@ test "a port that's exactly full misses nothing" {
   expect kept_in_a_second("a 0 u32 1000\nb 40 u32 500\nc 80 u32 500", 6, 0) == [1000, 500, 500]
 }
 
+test "a read that ends in its next period is made again for that one" {
+  expect kept_in_a_second("a 4 u64 750 0\nb 404 f64 100 400", 12, 0) == [750, 100]
+}
+
 test "on a crowded port the fastest variables lose samples, in equal shares" {
   list = "a 0 u32 1000\nb 40 u32 1000\nc 80 u32 1000\nd 120 u32 50\ne 160 u32 2"
   expect kept_in_a_second(list, 3, 0) == [316, 316, 316, 50, 2]
