@@ -13,6 +13,7 @@ type Bench {
   rng: random.Rng,
   step: Size = 30,
   steps_at_ticks: List<Int> = [30],
+  idle_in_ticks: List<Int> = [],
 }
 
 const cycle = 60
@@ -38,7 +39,9 @@ fn Bench.level_at(self, step: Int, variable: Variable) -> Level {
 
 Bench is DebugPort {
   fn transfer(edit self, bursts: [Burst], edit words: List<u32>) {
-    if bursts.sum(burst => @link.setup + burst.count) > @link.allowance { panic("too many words") }
+    idle = @link.allowance - bursts.sum(burst => @link.setup + burst.count)
+    if idle < 0 { panic("too many words") }
+    @idle_in_ticks.push(idle)
     for burst in bursts {
       for offset in 0..burst.count {
         @step += @rng.below(@stride + 1)
@@ -189,6 +192,40 @@ test "a 1000 Hz variable is read in every tick, if separate reads would leave ro
     if variable.rate < 1_000_000 { continue }
     ticks = readings.filter(reading => reading.index == index).map(reading => Int(reading.tick))
     expect ticks == List.filled_by(120, tick => tick)
+  }
+}
+
+// A link that `plan` doesn't warn of, and that's only `extra` words wider than another such.
+fn unwarned_link(variables: [Variable], setup: SmallSetup, extra: Extra) -> Link {
+  for allowance in setup + 1..1000 - extra {
+    links = [0, extra].map(more => Link { allowance: allowance + more, setup })
+    if not links.any(link => plan.is_crowded(plan.plan(variables, link), link)) { return links[1] }
+  }
+
+  panic("a dozen variables fit in the widest link")
+}
+
+test "no period goes by unread if one of its ticks had the idle words for its read" (
+  wishes: Wishes,
+  setup: SmallSetup,
+  extra: Extra,
+  stride: Stride,
+) {
+  variables = crowds.variables_for(wishes)
+  link = unwarned_link(variables, setup, extra)
+
+  // The run is long enough for any period that begins in its first 200 ticks to end.
+  (bench, readings) = run(variables, link, 320, stride)
+  for read in plan.plan(variables, link) {
+    cost = reads.cost(read.words, setup)
+    for member in read.members {
+      rate = member.variable.rate
+      own = readings.filter(reading => reading.index == member.index)
+      tried = Set.of(own.map(reading => reading.tick * rate / 1_000_000))
+      for tick, idle in bench.idle_in_ticks[..200] {
+        expect tried.has(tick * rate / 1_000_000) or idle < cost
+      }
+    }
   }
 }
 
