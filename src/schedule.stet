@@ -21,8 +21,13 @@ fn is_sooner(a: Timer, b: Timer) -> Bool { a.at < b.at or (a.at == b.at and a.re
 // `retry_until` is the tick at which a retry stops being of use.
 type Job { cost: Size, can_retry: Bool, retry_until: Tick = 0, is_in_retries: Bool = false }
 
-// Only a rushed retry has a `paid_off_at`.
-type Attempt { read: Size, is_retry: Bool, paid_off_at: Tick? = none, words_sent: Size = 0 }
+type Attempt {
+  read: Size,
+  is_retry: Bool,
+  paid_off_at: Tick? = none,  // only for a rushed retry
+  words_sent: Size = 0,
+  sampled_at: Tick = 0,  // the tick that its first value is sent in, once that has been
+}
 
 pub type Schedule {
   is_crowded: Bool,  // whether the port may be too slow for the plan
@@ -102,6 +107,7 @@ pub fn Schedule.fill(
     }
 
     read = planned[attempt.read]
+    if read.members.all(member => member.at >= attempt.words_sent) { attempt.sampled_at = tick }
     if attempt.words_sent == 0 {
       if not packet.add(read.words[0]) { return }
       attempt.words_sent = 1
@@ -128,7 +134,11 @@ pub fn Schedule.fill(
     @unfinished = none
     if attempt.is_retry or not is_urgent(read.rate) { has_only_urgent = false }
     if not attempt.is_retry {
-      @waiting.push(Timer { at: period_end(read.rate, tick), read: attempt.read }, is_sooner)
+      // A read that ends in a later period than its values are from still owes that one a sample.
+      // On a crowded port it goes without, since catching up would take the others' turns.
+      served = if @is_crowded { tick } else { attempt.sampled_at }
+      @waiting.push(Timer { at: period_end(read.rate, served), read: attempt.read }, is_sooner)
+      @release(tick, planned)
     }
   }
 }
