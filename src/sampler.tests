@@ -248,6 +248,11 @@ test "a read that ends in its next period is made again for that one" {
   expect kept_in_a_second("a 4 u64 750 0\nb 404 f64 100 400", 12, 0) == [750, 100]
 }
 
+test "a short read isn't held up by a long one that's waiting for a fresh tick" {
+  list = "a 12 f64 800 0\nb 200 i16 100\nc 420 f64 100 400\nd 800 u8 10"
+  expect kept_in_a_second(list, 12, 0) == [800, 100, 100, 10]
+}
+
 test "on a crowded port the fastest variables lose samples, in equal shares" {
   list = "a 0 u32 1000\nb 40 u32 1000\nc 80 u32 1000\nd 120 u32 50\ne 160 u32 2"
   expect kept_in_a_second(list, 3, 0) == [316, 316, 316, 50, 2]
