@@ -99,11 +99,10 @@ pub fn Schedule.fill(
     var attempt = @unfinished else @next_attempt(tick, planned, packet) else return
 
     // A read that can get no better chance than this has to start, whatever it delays. If it waits
-    // for the next tick, the rest of this one is free for a retry that ends in it.
+    // for the next tick, the rest of this one is free for any that ends in it.
     may_wait = attempt.words_sent == 0 and not has_only_urgent and not attempt.is_retry
     if may_wait and @would_delay_urgent(attempt.read, packet) {
-      short = @retries.first_where(index => @jobs[index].cost <= packet.room()) else return
-      attempt = Attempt { read: short, is_retry: true }
+      attempt = @next_within(packet.room()) else return
     }
 
     read = planned[attempt.read]
@@ -185,6 +184,18 @@ fn Schedule.next_attempt(self, tick: Tick, planned: [Read], packet: Packet) -> A
   @rush(@jobs[read].retry_until, tick, planned, packet) else Attempt { read, is_retry: true }
 }
 
+// Returns the attempt that should start next, of those that cost no more than `room`.
+fn Schedule.next_within(self, room: Int) -> Attempt? {
+  claim if result is some(attempt) { attempt.words_sent == 0 }
+
+  short = @ready.unordered().filter(timer => @jobs[timer.read].cost <= room)
+  if short.min_by(timer => (timer.at, timer.read)) is some(next) {
+    return Attempt { read: next.read, is_retry: false }
+  }
+
+  Attempt { read: try @retries.first_where(read => @jobs[read].cost <= room), is_retry: true }
+}
+
 // Returns a retry that should go ahead of a read that's due at `deadline`, if there is one.
 //
 // It has to be in the second half of its period, and due sooner. Rushed retries are paid for with
@@ -226,7 +237,13 @@ fn Schedule.dequeue(edit self, attempt: Attempt) {
     @jobs[attempt.read].is_in_retries = false
     @paid_off_at = attempt.paid_off_at else @paid_off_at
   } else {
-    @ready.pop(is_sooner)
+    // It's nearly always the first, which is much quicker to remove.
+    if @ready.peek()?.read == attempt.read {
+      @ready.pop(is_sooner)
+    } else {
+      @ready.retain(timer => timer.read != attempt.read, is_sooner)
+    }
+
     @ready_words -= @jobs[attempt.read].cost
   }
 }
