@@ -320,3 +320,24 @@ test "live charts need a terminal" with scenarios {
     expect run_command("plot - --live", input: current) == refusal("scope: --live needs a terminal")
   })
 }
+
+test "a live run ends with 2 if its screen can no longer be drawn on" with scenarios {
+  with_tool(() => {
+    process = start_command("plot arm --live", has_terminal: true)
+    _ = tasks.sleep(200ms)
+    Stdout.flush.answer_next(:failed(:other))
+    expect process.wait_for_exit(1s) == 2
+    expect process.terminal_output().contains("scope: can't use the terminal")
+  })
+}
+
+test "a live run ends with 2 if its keys can no longer be read" with scenarios {
+  with_tool(() => {
+    process = start_command("plot arm --live --for 4s", has_terminal: true)
+    _ = tasks.sleep(200ms)
+    Stdin.read.answer_next(:failed(:other))
+    process.type_text("x")
+    expect process.wait_for_exit(1s) == 2
+    expect process.terminal_output().contains("scope: can't use the terminal")
+  })
+}
