@@ -341,3 +341,35 @@ test "a live run ends with 2 if its keys can no longer be read" with scenarios {
     expect process.terminal_output().contains("scope: can't use the terminal")
   })
 }
+
+fn after_the_screen(process: HostProcess) -> Text {
+  process.terminal_output().cut_text("\u{1b}[?1049l").1 else ""
+}
+
+type Millis = Int where 1 <= it <= 300
+
+test "a live run succeeds only if its terminal works to the end, however slowly" (
+  reason: system.FsError,
+  is_screen: Bool,
+  at: Millis,
+) with scenarios {
+  with_tool(() => {
+    process = start_command("plot arm --live --for 400ms", has_terminal: true)
+    _ = tasks.sleep(Duration.from_ms(at))
+    if is_screen {
+      Stdout.flush.answer_next(:failed(reason))
+    } else {
+      Stdin.read.answer_next(:failed(reason))
+      process.type_text("x")
+    }
+
+    // A screen that's busy has lost nothing, and is only behind.
+    if is_screen and reason is :busy {
+      expect process.wait_for_exit(1s) == 0
+      expect after_the_screen(process).contains("In 400 ticks")
+    } else {
+      expect process.wait_for_exit(100ms) == 2
+      expect after_the_screen(process).contains("scope: can't use the terminal")
+    }
+  })
+}
