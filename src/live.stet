@@ -1,4 +1,5 @@
 // Shows the charts on the terminal as they're made, with the controller running in real time.
+import system { FsError }
 import tasks
 import terminal
 import unix
@@ -15,22 +16,31 @@ const erase_line_end = "\u{1b}[K"
 const erase_below = "\u{1b}[J"
 
 // Watches until the tick `end`, or until the user quits. Returns the signal that stopped it, if
-// any.
+// any. Fails if the terminal does.
 pub fn show(edit scope: Scope, end: Tick, height: Height) -> unix.SignalKind? {
   (_, signal) = terminal.full_screen(1s, screen => {
-    tasks.cancel_when(() => animate(edit scope, end, height, screen), wait_for_quit)
+    (screen_failure, keys_failure) =
+      tasks.race(() => animate(edit scope, end, height, screen), wait_for_quit)
+    if (screen_failure else keys_failure) is some(reason) { fail reason }
   })
 
   signal
 }
 
-fn wait_for_quit() {
-  while Stdin.read(64) is :ok(keys) {
-    if keys.has('q') or keys.has(control_c) { return }
+// Returns the reason, if it's the terminal that failed.
+fn wait_for_quit() -> FsError? {
+  loop {
+    match Stdin.read(64) {
+      :ok(keys) => if keys.has('q') or keys.has(control_c) { return none }
+      :failed(reason) => return reason
+      :malformed => return FsError.other
+      :closed | :canceled | :timed_out => return none
+    }
   }
 }
 
-fn animate(edit scope: Scope, end: Tick, height: Height, screen: terminal.Screen) {
+// Returns the reason, if it stopped because the terminal failed.
+fn animate(edit scope: Scope, end: Tick, height: Height, screen: terminal.Screen) -> FsError? {
   start = Clock.monotonic()
   while scope.now() < end and tasks.sleep(frame_time) is :woke {
     // If it falls behind, it catches up a second at a time, so that keys still work.
@@ -38,8 +48,12 @@ fn animate(edit scope: Scope, end: Tick, height: Height, screen: terminal.Screen
     scope.run_until(min(due, end))
     (columns, rows) = screen.size()
     Stdout.write(frame(scope, height, columns, rows))
-    _ = Stdout.flush()
+
+    // A terminal that's busy has lost nothing, and is only behind.
+    if Stdout.flush() is :failed(reason) and reason is not :busy { return reason }
   }
+
+  none
 }
 
 // Returns the text that redraws the screen. Charts are made lower to fit, and then cut off.
