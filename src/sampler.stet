@@ -77,6 +77,11 @@ pub fn Sampler.tick(edit self, edit readings: List<Reading>) {
       and @transcript.ticks == old @transcript.ticks + words_in(bursts).map(_ => Int(old @now))
   }
 
+  // It gains just the values that the port gave for them.
+  claim every DebugPort.transfer(_, words) returned _ {
+    @transcript.values == old @transcript.values + words[old @fetched.size..]
+  }
+
   claim (old @transcript.values).is_prefix_of(@transcript.values)
 
   // Each new reading is its own variable's words, and is kept only if its counter was even and the
