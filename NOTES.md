@@ -1,9 +1,23 @@
 # Notes
 
 ## Open questions
-- **Must a list that only just loses nothing never lose a sample after a change to retries?** Taken
-  as no, where it clashes with rule 7. A retry moves the reads after it, so they meet other updates.
-  On a busy port that can cost a sample, to a list that lost none by good timing alone.
+- **Should a merged value be read again alone, when its whole read doesn't fit?** Taken as no, which
+  falls short of rule 7. With `--words 14`, three angles at 100 Hz beside two variables at 1000 Hz
+  and one at 500 Hz each miss 39% of their samples, with 30% of the port idle. Retrying them singly
+  cuts that to 11%, but takes room from whole retries, so more lists get worse than get better.
+- **Should `plan` warn of a read that's too long to go between a faster variable's samples?** Taken
+  as no: it warns only of the number of words. With `--words 4`, a u64 at 10 Hz costs a 500 Hz
+  variable 12 samples a second, with 60% of the port idle. Interrupting the long read would save
+  those, but it would then meet more updates.
+- **Should a port that `plan` warns of catch up after a late read?** Taken as no, since that costs
+  some 1000 Hz variables samples. With `--words 6`, a 400 Hz f64 that's far from its counter misses
+  one sample in eight beside a 50 Hz u64, even if neither is updated, with 25% of the port idle.
+- **Should the time axis say where the chart really starts?** Taken as no: it gives the window's
+  start, though a chart scrolls by whole columns. With `--for 6360ms --window 6s` it says 360ms, but
+  the chart starts at 375ms, so a miss at 360ms has no gap. That falls short of rule 4.
+- **Must a list that only just loses nothing never lose a sample after a change to the schedule?**
+  Taken as no, where it clashes with rule 6 or 7. Moving one read moves those after it. On a busy
+  port that can cost a sample, to a list that lost none by good timing alone.
 
 ## Rules that must always hold
 1. The controller is never paused or written to. It does just what it would do unwatched.
@@ -36,9 +50,13 @@
   go ahead of a read that's due later, unless `plan` warns of the port. Such retries take at most
   half of the idle words.
 - A retry is of the whole read, so it needs room for all of the variables that were merged in it.
-  While a long read waits for the next tick, a retry is made only if it ends in this one.
-- A read isn't interrupted once it has begun. So above about half of the port's capacity, a long
-  read or a retry can cost a very fast variable a sample.
+- While a long read waits for the next tick, another read or a retry is made only if it ends in this
+  one.
+- A read that ends in a later period than its values are from is made again for that period, unless
+  `plan` warns of the port.
+- A read isn't interrupted once it has begun. So a long read or a retry can cost a very fast
+  variable a sample: above about half of the port's capacity, or at any load if it's too long to go
+  between that variable's reads.
 - When the port is too slow, the fastest variables lose samples first. But if the reads need no more
   words than it has, and each fits between the fast ones, the 1000 Hz variables lose none.
 - A period that's still open when the run ends isn't missed. The achieved rate is over the periods
@@ -49,6 +67,8 @@
   misses there.
 - Each chart's scale fits the values that it shows. A NaN or an infinity counts as kept, and is
   marked under the chart instead of being plotted.
+- An integer is shown exactly, and a float is rounded to six significant digits.
 - The same watch list, port, length, window and seed give the same summary, live or not.
 - On the live screen, a name that has a digit is whole or left out, like a number.
-- With `--live`, q or Ctrl-C stops and prints the summary. A signal ends the program without one.
+- With `--live`, q or Ctrl-C stops and prints the summary. A signal ends the program without one,
+  and so does a terminal that can no longer be drawn on or read from.

@@ -69,8 +69,11 @@ With the default setup, an aligned 64-bit value needs the fast reads to leave 6 
 5 if it's next to its counter. A fast variable of one word takes 3. So on the default port, any such
 value fits beside two of those, and none fits beside three.
 
-`scope` exits with 0 even if samples were missed, with 2 for a bad option, watch list or terminal,
-and with 3 if its output couldn't be written.
+No room is kept for variables at 500 Hz or less. So on a narrow port, a read that takes several
+ticks can cost one of those a sample too. `plan` doesn't warn of a read that's too long.
+
+`scope` exits with 0 even if samples were missed, with 2 for a bad option or watch list or for a
+terminal that's missing or fails, and with 3 if its output couldn't be written.
 
 ## What's proved, and what's tested
 The port has no operation that writes or halts, and the controller's memory is private to it.
@@ -106,11 +109,13 @@ Checked as it runs, where a failure would stop the program:
 - No variable gets two samples in a period.
 
 Only tested, on generated watch lists and ports:
-- Every value that's kept was whole, and was in memory in the tick that it's plotted for.
+- Every value that's kept was whole, and was in memory in the tick that it's dated by.
 - The printed table, titles, scales and gaps are what a plain model makes of the readings.
 - Merging never needs more words than reading each variable alone.
 - If no value is discarded, and the port has room for every read with the longest to spare, no
   sample is missed. However slow the port is, every variable keeps getting its turn.
+- Unless `plan` warns of the port, a period goes unread only if none of its ticks had the idle words
+  for the whole read.
 - A 1000 Hz variable is read in every tick, if the variables would all fit when read separately.
 - On a port with time to spare, a discarded value that fits between the fast reads is read again
   before its period ends, even while slower ones are waiting.
@@ -118,9 +123,9 @@ Only tested, on generated watch lists and ports:
   the idle words for its read, alone or with a next tick that only the fast variables used. That's
   tried on merged wide values, at 5 to 250 Hz, with retries that are discarded too.
 
-Reading watch lists, the live screen and the exit codes are tested too, but for a terminal that
-fails while in use. That screen is tried with one list, on 0 to 100 columns and 0 to 30 rows. Each
-line has to show its own numbers, whole, and all of them that fit.
+Reading watch lists, the live screen and the exit codes are tested too. That screen is tried with
+one list, on 0 to 100 columns and 0 to 30 rows. Each line has to show its own numbers, whole, and
+all of them that fit.
 
 An hour of examples/arm.watch takes about 2 seconds and 2 MB. Memory grows with the number of
 variables and the width of the charts, and not with the length of the run.
