@@ -1,23 +1,9 @@
 # Notes
 
 ## Open questions
-- **Should a merged value be read again alone, when its whole read doesn't fit?** Taken as no, which
-  falls short of rule 7. With `--words 14`, three angles at 100 Hz beside two variables at 1000 Hz
-  and one at 500 Hz each miss 39% of their samples, with 30% of the port idle. Retrying them singly
-  cuts that to 11%, but takes room from whole retries, so more lists get worse than get better.
-- **Should `plan` warn of a read that's too long to go between a faster variable's samples?** Taken
-  as no: it warns only of the number of words. With `--words 4`, a u64 at 10 Hz costs a 500 Hz
-  variable 12 samples a second, with 60% of the port idle. Interrupting the long read would save
-  those, but it would then meet more updates.
-- **Should a port that `plan` warns of catch up after a late read?** Taken as no, since that costs
-  some 1000 Hz variables samples. With `--words 6`, a 400 Hz f64 that's far from its counter misses
-  one sample in eight beside a 50 Hz u64, even if neither is updated, with 25% of the port idle.
 - **Should the time axis say where the chart really starts?** Taken as no: it gives the window's
   start, though a chart scrolls by whole columns. With `--for 6360ms --window 6s` it says 360ms, but
   the chart starts at 375ms, so a miss at 360ms has no gap. That falls short of rule 4.
-- **Must a list that only just loses nothing never lose a sample after a change to the schedule?**
-  Taken as no, where it clashes with rule 6 or 7. Moving one read moves those after it. On a busy
-  port that can cost a sample, to a list that lost none by good timing alone.
 
 ## Rules that must always hold
 1. The controller is never paused or written to. It does just what it would do unwatched.
@@ -28,11 +14,12 @@
 5. The rate that's reported is the rate that I really got.
 6. If the port has room to spare, I lose samples only to updates. If it hasn't, every variable still
    gets its turn.
-7. While the port has room for it before its period ends, a discarded value is read again. A value
-   that can't be read again doesn't hold up one that can.
+7. While the port has room for its whole merged read before its period ends, a discarded value is
+   read again. A value that can't be read again doesn't hold up one that can.
 8. Merging my variables into one read never shuts out a 1000 Hz variable that separate reads would
    have left room for.
 9. A number on the screen is never just a part of the true number.
+10. `plan` names every variable whose read is too long, and no other.
 
 ## Other rules
 - An update counter is a 32-bit word that the controller adds 1 to before an update and again after
@@ -40,6 +27,15 @@
 - A variable that fits in a word may name a counter too, and is then checked like a wide one.
 - The counter is trusted. If the watch list names the wrong word, torn values get through.
 - A rate above 1000 Hz is refused, since a variable is sampled at most once in a tick.
+- A port is crowded if the reads need more than 1000 × (`--words` − `--setup`) words a second. `plan`
+  then says "That's too many" or "That leaves little room". Its other two warnings are only advice,
+  and change neither the reads nor the schedule.
+- If the port isn't crowded, but would be with each read that has a counter counted twice, `plan`
+  says that there's little room to read discarded values again.
+- The room is `--words`, less the words of the reads at 500 Hz or more. If there are any of those, a
+  slower read is too long unless it can be cut in two parts that each cost no more than the room. A
+  part may be empty, and a burst that's cut pays its setup twice. `plan` names the variables of
+  such reads in its last line, in the table's order, whatever else it warns of.
 - Variables are merged up to one tick's allowance, and only if they don't have different counters. A
   slower one joins a faster read only at half its rate or less, and only if that's no dearer.
 - If that would shut out a variable above 750 Hz, reads are kept short enough to go between the fast
@@ -47,13 +43,15 @@
   overload the port.
 - Values that are too long even alone share a read only if it shuts out no more than the first does.
 - Retries take turns with the room that's left over. In the second half of its period, a retry may
-  go ahead of a read that's due later, unless `plan` warns of the port. Such retries take at most
+  go ahead of a read that's due later, unless the port is crowded. Such retries take at most
   half of the idle words.
 - A retry is of the whole read, so it needs room for all of the variables that were merged in it.
 - While a long read waits for the next tick, another read or a retry is made only if it ends in this
   one.
 - A read that ends in a later period than its values are from is made again for that period, unless
-  `plan` warns of the port.
+  the port is crowded.
+- A list that only just loses nothing may lose samples after a change to the schedule, so long as
+  rules 6 to 8 hold.
 - A read isn't interrupted once it has begun. So a long read or a retry can cost a very fast
   variable a sample: above about half of the port's capacity, or at any load if it's too long to go
   between that variable's reads.
