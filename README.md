@@ -75,6 +75,18 @@ ticks can cost one of those a sample too. `plan` doesn't warn of a read that's t
 `scope` exits with 0 even if samples were missed, with 2 for a bad option or watch list or for a
 terminal that's missing or fails, and with 3 if its output couldn't be written.
 
+## The warnings of `plan`
+- **That's too many:** the reads need more words than the port has. Lower some rates, starting with
+  the rows where Hz × words is highest, or watch fewer variables, or raise `--words`.
+- **That leaves little room:** they need more than 1000 × (`--words` − `--setup`) words a second.
+  Try the same. After either of these two warnings, the port counts as *crowded*.
+- **That leaves little room to read discarded values again:** the port would be crowded if each read
+  that has a counter were made twice. Lower the rates of the variables that have counters, since
+  those count double, or raise `--words`.
+
+**A list with no warning can still lose samples to updates,** if a value is discarded each time that
+it's read in a period. `plot` counts what was really missed.
+
 ## What's proved, and what's tested
 The port has no operation that writes or halts, and the controller's memory is private to it.
 
@@ -114,8 +126,9 @@ Only tested, on generated watch lists and ports:
 - Merging never needs more words than reading each variable alone.
 - If no value is discarded, and the port has room for every read with the longest to spare, no
   sample is missed. However slow the port is, every variable keeps getting its turn.
-- Unless `plan` warns of the port, a period goes unread only if none of its ticks had the idle words
-  for the whole read.
+- Unless the port is crowded, a period goes unread only if none of its ticks had the idle words for
+  the whole read.
+- `plan` prints just the warnings that its own table calls for.
 - A 1000 Hz variable is read in every tick, if the variables would all fit when read separately.
 - On a port with time to spare, a discarded value that fits between the fast reads is read again
   before its period ends, even while slower ones are waiting.

@@ -99,6 +99,35 @@ test "plan warns of a port that's nearly full" with scenarios {
   })
 }
 
+const no_room_again =
+  "That leaves little room to read discarded values again, so samples may be missed.\n"
+
+test "plan warns if there's little room to read discarded values again" with scenarios {
+  with_tool(() => {
+    list = """
+      base    0x1004  f64  250  0x1000
+      wrist   0x102c  f64  250  0x1000
+      tool_z  0x3014  f64  250  0x3000
+      uptime  0x4004  u64  250  0x4000
+      """
+    table_text = """
+       Hz  words  bursts                      variables
+      250     12  0x1000+3 0x102c+2 0x1000+1  base wrist
+      250     10  0x3000+1 0x3014+2 0x3000+1  tool_z
+      250      8  0x4000+3 0x4000+1           uptime
+
+      The reads need 7500 of the port's 12000 words a second.
+
+      """
+    expect run_command("plan -", input: list)
+      == CommandResult { stdout: table_text + no_room_again }
+
+    // Twice this read is just the 10,000 words that are allowed.
+    expect run_command("plan -", input: "a 4 f64 625 0").stdout.ends_with("a second.\n")
+    expect run_command("plan -", input: "a 4 f64 625.001 0").stdout.ends_with(no_room_again)
+  })
+}
+
 test "plot reports the rate that each variable got" with scenarios {
   with_tool(() => {
     list = "a 0x2004 i16 1000\nb 0x1034 f32 1000\nc 0x4010 u8 20\nd 0x400c u32 0.001"

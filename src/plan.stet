@@ -70,6 +70,11 @@ pub fn is_crowded(planned: [Read], link: Link) -> Bool {
   load(planned, link) > (link.allowance - link.setup) * every_tick
 }
 
+// Whether the port would be crowded if each read that can be discarded had to be made twice.
+pub fn is_crowded_by_retries(planned: [Read], link: Link) -> Bool {
+  is_crowded(planned + planned.filter(read => read.has_counter()), link)
+}
+
 fn Planner.add(edit self, index: Size, variable: Variable) {
   alone = Shape { counter: none, data: [], cost: 0 }.with_variable(variable, @link)
   var chosen = @drafts.size, shape = alone, least_load = alone.cost * variable.rate + 1

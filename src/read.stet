@@ -11,6 +11,10 @@ pub data Member { index: Size, variable: Variable, at: Size }
 pub data Read { rate: Rate, words: List<Word>, members: List<Member> }
   where not words.is_empty(), members.all(member => is_covered(member, words))
 
+pub fn Read.has_counter(self) -> Bool {
+  @members.any(member => member.variable.counter is not none)
+}
+
 // Whether each member is the variable that has its place in this watch list.
 pub spec fn Read.is_for(self, variables: [Variable]) -> Bool {
   every member in @members { variables.get(member.index) == member.variable }

@@ -45,6 +45,8 @@ pub fn plan_table(planned: [Read], link: Link) -> Text {
     text.add("That's too many, so samples will be missed.\n")
   } else if plan.is_crowded(planned, link) {
     text.add("That leaves little room, so samples may be missed.\n")
+  } else if plan.is_crowded_by_retries(planned, link) {
+    text.add("That leaves little room to read discarded values again, so samples may be missed.\n")
   }
 
   text

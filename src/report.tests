@@ -1,5 +1,5 @@
 // These tests compare the printed summary with what the sampler's readings say that it should be.
-import ./crowds { Pace, SmallAllowance, SmallSetup }
+import ./crowds { Pace, SmallAllowance, SmallSetup, Wishes }
 import ./debug_port { DebugPort }
 import ./probe { Probe }
 import ./sampler { Reading, Sampler }
@@ -133,5 +133,57 @@ test "each variable's row, title, scale and gaps are those of its own readings" 
     if now <= window {
       expect lines[3 * index + 2].contains(" ") == (periods.size > levels.size)
     }
+  }
+}
+
+// A row of the plan's table: its rate, the size of each burst, and its variables.
+type Row { millihertz: Int, bursts: List<Int>, names: List<Text> }
+
+fn row_of(line: Str) -> Row {
+  fields = line.words().list()
+  Row {
+    millihertz: rate.parse(fields[0]) else panic("a row begins with its rate"),
+    bursts: fields.filter_map(field => field.cut('+').1?.to_int()),
+    names: fields.filter(field => field.starts_with("v")).map(name => Text(name)),
+  }
+}
+
+fn Row.cost(self, setup: Int) -> Int { @bursts.sum(size => setup + size) }
+
+// The warnings that should follow these rows. `checked` has the variables that have a counter.
+fn warnings_for(rows: [Row], checked: [Text], link: Link) -> List<Text> {
+  var needed = 0, again = 0, warnings = List<Text>()
+  for row in rows {
+    needed += row.millihertz * row.cost(link.setup)
+    if row.names.any(name => checked.has(name)) { again += row.millihertz * row.cost(link.setup) }
+  }
+
+  if needed > 1_000_000 * link.allowance {
+    warnings.push("That's too many, so samples will be missed.")
+  } else if needed > 1_000_000 * (link.allowance - link.setup) {
+    warnings.push("That leaves little room, so samples may be missed.")
+  } else if needed + again > 1_000_000 * (link.allowance - link.setup) {
+    warnings.push(
+      "That leaves little room to read discarded values again, so samples may be missed."
+    )
+  }
+
+  warnings
+}
+
+test "the plan's warnings are those that its own table calls for" (
+  wishes: Wishes,
+  setup: SmallSetup,
+) {
+  unnamed = crowds.variables_for(wishes)
+  variables = List.filled_by(unnamed.size, index => Variable { ..unnamed[index], name: "v{index}" })
+  checked = variables.filter(variable => variable.counter is not none).map(each => each.name)
+  for payload in 1..=40 {
+    link = Link { allowance: payload + setup, setup }
+    planned = plan.plan(variables, link)
+    printed = plan_table(planned, link)
+    lines = printed.lines()
+    rows = lines[1..planned.size + 1].map(line => row_of(line))
+    expect lines[planned.size + 3..].map(line => Text(line)) == warnings_for(rows, checked, link)
   }
 }

@@ -195,8 +195,8 @@ test "a 1000 Hz variable is read in every tick, if separate reads would leave ro
   }
 }
 
-// A link that `plan` doesn't warn of, and that's only `extra` words wider than another such.
-fn unwarned_link(variables: [Variable], setup: SmallSetup, extra: Extra) -> Link {
+// A link that isn't crowded, and that's only `extra` words wider than another such.
+fn uncrowded_link(variables: [Variable], setup: SmallSetup, extra: Extra) -> Link {
   for allowance in setup + 1..1000 - extra {
     links = [0, extra].map(more => Link { allowance: allowance + more, setup })
     if not links.any(link => plan.is_crowded(plan.plan(variables, link), link)) { return links[1] }
@@ -212,7 +212,7 @@ test "no period goes by unread if one of its ticks had the idle words for its re
   stride: Stride,
 ) {
   variables = crowds.variables_for(wishes)
-  link = unwarned_link(variables, setup, extra)
+  link = uncrowded_link(variables, setup, extra)
 
   // The run is long enough for any period that begins in its first 200 ticks to end.
   (bench, readings) = run(variables, link, 320, stride)
