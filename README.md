@@ -70,7 +70,8 @@ With the default setup, an aligned 64-bit value needs the fast reads to leave 6 
 value fits beside two of those, and none fits beside three.
 
 No room is kept for variables at 500 Hz or less. So on a narrow port, a read that takes several
-ticks can cost one of those a sample too. `plan` doesn't warn of a read that's too long.
+ticks can cost one of those a sample too. `plan` warns of that for those at 500 Hz, but not for
+slower ones.
 
 `scope` exits with 0 even if samples were missed, with 2 for a bad option or watch list or for a
 terminal that's missing or fails, and with 3 if its output couldn't be written.
@@ -83,6 +84,12 @@ terminal that's missing or fails, and with 3 if its output couldn't be written.
 - **That leaves little room to read discarded values again:** the port would be crowded if each read
   that has a counter were made twice. Lower the rates of the variables that have counters, since
   those count double, or raise `--words`.
+- **Too long to go between the faster reads:** the reads at 500 Hz or more leave some room in a tick,
+  and these variables' slower reads can't be cut in two parts that each fit in it. They or the
+  faster ones may lose samples, however idle the port is. Raise `--words`, or take some of the
+  faster variables out or below 500 Hz. Lowering the named variables' rates doesn't by itself make
+  their reads shorter, but watching fewer of those that share a read can. This line comes last, and
+  can follow any of the others.
 
 **A list with no warning can still lose samples to updates,** if a value is discarded each time that
 it's read in a period. `plot` counts what was really missed.

@@ -37,6 +37,7 @@ test "plan shows the bursts and what they cost" with scenarios {
     expect run_command("plan arm") == CommandResult { stdout: expected }
     expect run_command("plan - --words 3", input: "a 0 u8 1000\nb 40 u8 1").stdout.ends_with(
       "3003 of the port's 3000 words a second.\nThat's too many, so samples will be missed.\n"
+        + "{too_long} b\n"
     )
   })
 }
@@ -125,6 +126,70 @@ test "plan warns if there's little room to read discarded values again" with sce
     // Twice this read is just the 10,000 words that are allowed.
     expect run_command("plan -", input: "a 4 f64 625 0").stdout.ends_with("a second.\n")
     expect run_command("plan -", input: "a 4 f64 625.001 0").stdout.ends_with(no_room_again)
+  })
+}
+
+const too_long = "Too long to go between the faster reads, so samples may be missed:"
+
+test "plan names the variables whose reads are too long to go between the faster ones"
+    with scenarios {
+  with_tool(() => {
+    list = two_fast + "parts 0x400c u32 500\n" + three_angles.replace(" 10 ", " 100 ")
+    angles = "{too_long} base shoulder elbow\n"
+    in_two_reads = """
+        Hz  words  bursts                      variables
+      1000      3  0x1034+1                    speed
+      1000      3  0x2004+1                    current
+       500      3  0x400c+1                    parts
+       100     10  0x1000+5 0x1000+1           base shoulder
+       100     10  0x1000+1 0x1014+2 0x1000+1  elbow
+
+      The reads need 9500 of the port's 12000 words a second.
+
+      """
+    expect run_command("plan -", input: list)
+      == CommandResult { stdout: in_two_reads + no_room_again + angles }
+
+    in_one_read = """
+        Hz  words  bursts             variables
+      1000      3  0x1034+1           speed
+      1000      3  0x2004+1           current
+       500      3  0x400c+1           parts
+       100     12  0x1000+7 0x1000+1  base shoulder elbow
+
+      The reads need 8700 of the port's
+      """
+    expect run_command("plan - --words 14", input: list)
+      == CommandResult { stdout: "{in_one_read} 14000 words a second.\n{angles}" }
+    expect run_command("plan - --words 16", input: list)
+      == CommandResult { stdout: "{in_one_read} 16000 words a second.\n" }
+  })
+}
+
+test "a read is too long only beside one at 500 Hz or more" with scenarios {
+  with_tool(() => {
+    expected = """
+       Hz  words  bursts             variables
+      500      3  0x2004+1           current
+       10      8  0x4000+3 0x4000+1  uptime
+
+      The reads need 1580 of the port's 4000 words a second.
+      {too_long} uptime
+
+      """
+    expect run_command("plan - --words 4", input: "current 0x2004 i16 500\n" + uptime)
+      == CommandResult { stdout: expected }
+    expect run_command("plan - --words 3", input: "current 0x2004 i16 499.999\n" + uptime).stdout
+      .ends_with("That leaves little room, so samples may be missed.\n")
+  })
+}
+
+test "a slow variable that shares a faster read isn't too long, even if there's no room"
+    with scenarios {
+  with_tool(() => {
+    list = two_fast + "shared 0x2006 i16 10\nalone 0x4010 u8 10"
+    expect run_command("plan - --words 5", input: list).stdout
+      .ends_with("That's too many, so samples will be missed.\n{too_long} alone\n")
   })
 }
 

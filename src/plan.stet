@@ -11,6 +11,8 @@ import ./read as reads { Member, Read }
 import ./reserve as reserves { Reserve, is_urgent }
 import ./watch_list { Variable }
 
+const every_other_tick = every_tick / 2
+
 // What a read fetches. `data` is in ascending order, and has only the words that hold variables.
 type Shape { counter: Word?, data: List<Word>, cost: Size }
 
@@ -73,6 +75,19 @@ pub fn is_crowded(planned: [Read], link: Link) -> Bool {
 // Whether the port would be crowded if each read that can be discarded had to be made twice.
 pub fn is_crowded_by_retries(planned: [Read], link: Link) -> Bool {
   is_crowded(planned + planned.filter(read => read.has_counter()), link)
+}
+
+// Returns the names of the variables whose reads can't go between those at 500 Hz or more, even if
+// they're cut in two.
+pub fn too_long(planned: [Read], link: Link) -> List<Text> {
+  faster = planned.filter(read => read.rate >= every_other_tick)
+  if faster.is_empty() { return [] }
+  room = link.allowance - faster.sum(read => reads.cost(read.words, link.setup))
+  planned
+    .filter(
+      read => read.rate < every_other_tick and not reads.fits_in_two(read.words, room, link.setup)
+    )
+    .flat_map(read => read.members.map(member => member.variable.name))
 }
 
 fn Planner.add(edit self, index: Size, variable: Variable) {

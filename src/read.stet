@@ -111,6 +111,11 @@ pub fn spill(words: [Word], room: Int, setup: Size) -> Size {
   cost(words[fitting(words, room, setup)..], setup)
 }
 
+// Whether these words can be cut in two parts that each cost no more than `room`.
+pub fn fits_in_two(words: [Word], room: Int, setup: Size) -> Bool {
+  spill(words, room, setup) <= room
+}
+
 fn starts_burst(words: [Word], at: Size) -> Bool { at == 0 or words[at - 1] + 1 != words[at] }
 
 // Takes the member's value from the words that its read fetched, and puts it in the low bytes of

@@ -49,6 +49,12 @@ pub fn plan_table(planned: [Read], link: Link) -> Text {
     text.add("That leaves little room to read discarded values again, so samples may be missed.\n")
   }
 
+  too_long = plan.too_long(planned, link)
+  if not too_long.is_empty() {
+    names = too_long.join(" ")
+    text.add("Too long to go between the faster reads, so samples may be missed: {names}\n")
+  }
+
   text
 }
 

@@ -150,6 +150,23 @@ fn row_of(line: Str) -> Row {
 
 fn Row.cost(self, setup: Int) -> Int { @bursts.sum(size => setup + size) }
 
+// Tries every cut: after each word of each burst, and before the first.
+fn Row.fits_in_two(self, room: Int, setup: Int) -> Bool {
+  for cut in 0..=@bursts.sum() {
+    var first = 0, second = 0, left = cut
+    for size in @bursts {
+      taken = min(size, left)
+      if taken > 0 { first += setup + taken }
+      if taken < size { second += setup + size - taken }
+      left -= taken
+    }
+
+    if first <= room and second <= room { return true }
+  }
+
+  false
+}
+
 // The warnings that should follow these rows. `checked` has the variables that have a counter.
 fn warnings_for(rows: [Row], checked: [Text], link: Link) -> List<Text> {
   var needed = 0, again = 0, warnings = List<Text>()
@@ -166,6 +183,14 @@ fn warnings_for(rows: [Row], checked: [Text], link: Link) -> List<Text> {
     warnings.push(
       "That leaves little room to read discarded values again, so samples may be missed."
     )
+  }
+
+  faster = rows.filter(row => row.millihertz >= 500_000)
+  room = link.allowance - faster.sum(row => row.cost(link.setup))
+  long = rows.filter(row => row.millihertz < 500_000 and not row.fits_in_two(room, link.setup))
+  if not faster.is_empty() and not long.is_empty() {
+    names = long.flat_map(row => row.names).join(" ")
+    warnings.push("Too long to go between the faster reads, so samples may be missed: {names}")
   }
 
   warnings
