@@ -111,6 +111,8 @@ Proved, for calls that return:
   other's. The count of misses is the number of periods that ended without a value.
 - **The achieved rate** is right to a thousandth of a hertz, rounded down. It equals the wanted rate
   only if none was missed.
+- **The variables that are too long** are all those of the plan's reads that no cut would fit between
+  the reads at 500 Hz or more, and no others, in the plan's order.
 - **A chart's column** is marked with a miss just if one of its periods was missed, and the line
   under the chart is built with a gap just there. A column's lowest and highest values are those of
   its own periods. Every miss is in some column if the run fits in the window. Otherwise that holds

@@ -6,7 +6,7 @@
 // fast reads no room, it plans again, and merges only what can go between them, or else nothing.
 import ./debug_port { Link }
 import ./memory { Word }
-import ./rate { Rate, every_tick }
+import ./rate { Rate, every_tick, one_hertz }
 import ./read as reads { Member, Read }
 import ./reserve as reserves { Reserve, is_urgent }
 import ./watch_list { Variable }
@@ -77,17 +77,36 @@ pub fn is_crowded_by_retries(planned: [Read], link: Link) -> Bool {
   is_crowded(planned + planned.filter(read => read.has_counter()), link)
 }
 
+spec fn is_too_long(read: Read, planned: [Read], link: Link) -> Bool {
+  faster = planned.filter(other => other.rate >= 500 * one_hertz)
+  room = link.allowance - faster.sum(other => reads.price(other.words, link.setup))
+  read.rate < 500 * one_hertz
+    and not faster.is_empty()
+    and not reads.has_cut(read.words, room, link.setup)
+}
+
 // Returns the names of the variables whose reads can't go between those at 500 Hz or more, even if
 // they're cut in two.
 pub fn too_long(planned: [Read], link: Link) -> List<Text> {
+  // It names every variable whose read is too long, and no other, in the plan's order.
+  claim result == planned
+    .filter(read => is_too_long(read, planned, link))
+    .flat_map(read => read.members.map(member => member.variable.name))
+
   faster = planned.filter(read => read.rate >= every_other_tick)
   if faster.is_empty() { return [] }
   room = link.allowance - faster.sum(read => reads.cost(read.words, link.setup))
-  planned
-    .filter(
-      read => read.rate < every_other_tick and not reads.fits_in_two(read.words, room, link.setup)
-    )
-    .flat_map(read => read.members.map(member => member.variable.name))
+  long = planned.filter(
+    read => read.rate < every_other_tick and not reads.fits_in_two(read.words, room, link.setup)
+  )
+  prove room == link.allowance - faster.sum(read => reads.price(read.words, link.setup))
+  prove every read in planned {
+    is_too_long(read, planned, link)
+      == (read.rate < every_other_tick and not reads.has_cut(read.words, room, link.setup))
+  }
+
+  prove long == planned.filter(read => is_too_long(read, planned, link))
+  long.flat_map(read => read.members.map(member => member.variable.name))
 }
 
 fn Planner.add(edit self, index: Size, variable: Variable) {

@@ -1,6 +1,8 @@
 // A read: words that are fetched together, and the variables that they hold.
 //
 // If any of those has an update counter, the counter is both the first word and the last.
+part proofs/read
+
 import ./memory { Word, word_bytes }
 import ./rate { Rate }
 import ./watch_list { Variable }
@@ -85,10 +87,31 @@ fn go_to(edit words: List<Word>, word: Word, setup: Size) {
   words.push(word)
 }
 
+// Each word takes one of the allowance, and a setup too unless it follows on from the one before.
+pub spec fn price(words: [Word], setup: Size) -> Int {
+  claim result >= if words.is_empty() { 0 } else { setup + 1 }
+
+  last = words.last() else return 0
+  earlier = words[..words.size - 1]
+  follows_on = earlier.last() is some(before) and before + 1 == last
+  price(earlier, setup) + if follows_on { 1 } else { setup + 1 }
+}
+
+// Whether these words can be cut in two parts that each cost no more than `room`.
+pub spec fn has_cut(words: [Word], room: Int, setup: Size) -> Bool {
+  any cut in 0..=words.size {
+    price(words[..cut], setup) <= room and price(words[cut..], setup) <= room
+  }
+}
+
 // Returns how much of the allowance these words take, if they're fetched in one tick.
 pub fn cost(words: [Word], setup: Size) -> Size {
+  claim result == price(words, setup)
+
   var total = words.size
   for at in 0..words.size {
+    invariant total == price(words[..at], setup) + words.size - at
+
     if starts_burst(words, at) { total += setup }
   }
 
@@ -97,8 +120,14 @@ pub fn cost(words: [Word], setup: Size) -> Size {
 
 // Returns how many of these words can be fetched with `room` of the allowance.
 pub fn fitting(words: [Word], room: Int, setup: Size) -> Size {
+  claim result <= words.size
+  claim result == 0 or price(words[..result], setup) <= room
+  claim result == words.size or price(words[..result + 1], setup) > room
+
   var total = 0
   for at in 0..words.size {
+    invariant total == price(words[..at], setup) and (at == 0 or total <= room)
+
     total += if starts_burst(words, at) { setup + 1 } else { 1 }
     if total > room { return at }
   }
@@ -111,8 +140,11 @@ pub fn spill(words: [Word], room: Int, setup: Size) -> Size {
   cost(words[fitting(words, room, setup)..], setup)
 }
 
-// Whether these words can be cut in two parts that each cost no more than `room`.
+// Tries only the longest first part that fits, since no other cut leaves a cheaper second part.
 pub fn fits_in_two(words: [Word], room: Int, setup: Size) -> Bool {
+  claim result == has_cut(words, room, setup)
+
+  proof longest_is_best(words, room, setup, fitting(words, room, setup))
   spill(words, room, setup) <= room
 }
 
