@@ -284,6 +284,26 @@ test "a window shows the end of the run, and a value that's always discarded isn
   })
 }
 
+test "the time axis starts where the chart's leftmost column does" with scenarios {
+  with_tool(() => {
+    expected = """
+      a = 0  (1000 of 1000 Hz)
+      │{"⠤".repeat(64)}│ 0 to 0
+      └{"─".repeat(64)}┘
+      375ms{" ".repeat(56)}6.36s
+      {report.legend}
+
+      variable  wanted Hz  achieved Hz  kept  missed  discarded
+      a              1000         1000  6360       0          0
+
+      In 6360 ticks, the port carried 19080 of the 76320 words that it allows.
+
+      """
+    arguments = "plot - --for 6360ms --window 6s --width 64 --height 1"
+    expect run_command(arguments, input: "a 0x8000 u8 1000\n") == CommandResult { stdout: expected }
+  })
+}
+
 test "a length of time has to be whole ticks" with scenarios {
   with_tool(() => {
     for length in ["0s", "1500us", "87601h"] {
