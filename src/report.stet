@@ -88,8 +88,8 @@ pub fn charts(scope: Scope, height: Height, columns: Size? = none) -> List<Line>
     lines.append(drawn)
   }
 
-  end = max(now, scope.axis.window)
-  from = "{Duration.from_ms(end - scope.axis.window)}"
+  (start, end) = scope.axis.ends(now)
+  from = "{Duration.from_ms(start)}"
   to = "{Duration.from_ms(end)}"
   gap = max(scope.axis.columns / chart.dots_across + 2 - from.size - to.size, 1)
   lines.push(Line { pieces: [:whole(from), :whole(" ".repeat(gap) + to)] })

@@ -103,6 +103,14 @@ test "each variable's row, title, scale and gaps are those of its own readings" 
   printed = summary(scope, 1)
   lines = printed.lines()
   rows = lines[3 * variables.size + 4..]
+
+  // The time axis runs from the first tick that's in a column of the chart.
+  leftmost = max((now * axis.columns).ceil_div(window) - axis.columns, 0)
+  var from = 0
+  while from * axis.columns / window < leftmost { from += 1 }
+  expect lines[3 * variables.size].words().list().join(" ")
+    == "{Duration.from_ms(from)} {Duration.from_ms(max(now, window))}"
+
   for index, variable in variables {
     own = readings.filter(reading => reading.index == index)
     periods = periods_of(own, variable.rate, now)
@@ -128,6 +136,12 @@ test "each variable's row, title, scale and gaps are those of its own readings" 
     ends = drawn.flat_map(column => column).sorted().map(level => variable.kind.text_of(level))
     scale: Text = if ends.is_empty() { "" } else { " {ends[0]} to {ends[ends.size - 1]}" }
     expect lines[3 * index + 1].ends_with("│{scale}")
+
+    // Each miss from then on has a gap under the place where its period starts.
+    for period in periods.filter(each => each.level is none and each.start >= from) {
+      cell = (period.start * axis.columns / window - leftmost) / 2
+      expect lines[3 * index + 2].char_list()[1 + cell] == ' '
+    }
 
     // If the chart shows the whole run, it has a gap just if the table has a miss.
     if now <= window {

@@ -28,6 +28,19 @@ pub spec fn Axis.columns_begun(self, now: Tick) -> Int { (now * @columns).ceil_d
 // The column that's at the chart's left edge.
 pub spec fn Axis.leftmost(self, now: Tick) -> Int { max(@columns_begun(now) - @columns, 0) }
 
+// Returns the times at the chart's left and right ends.
+pub fn Axis.ends(self, now: Tick) -> (Tick, Tick) {
+  // The left one is the first tick that hasn't scrolled off.
+  claim every tick: Int {
+    (tick >= result.0) == (tick * @columns >= @leftmost(now) * @window)
+  }
+
+  claim result.1 == max(now, @window)
+
+  end = max(now, @window)
+  (end - @window, end)
+}
+
 pub data Levels { low: Level, high: Level, last: Level } where low <= last <= high
 
 // What's known of a column. A value that's not finite is neither one of its levels nor a miss.
@@ -158,8 +171,8 @@ pub fn Strip.columns(self, now: Tick) -> List<Mark> {
   marks
 }
 
-// No miss goes unseen, however many samples share its column. That's any since the start if the
-// run fits in the window, and otherwise any in the window but for its first column's worth.
+// No miss goes unseen, however many samples share its column, if its period starts between the
+// times at the chart's ends.
 pub proof fn every_miss_is_a_gap(strip: Strip, now: Tick, period: Size) {
   require strip.periods.size <= period_at(strip.rate, now) + 1
   require (period + 1) * every_tick <= now * strip.rate
@@ -167,8 +180,8 @@ pub proof fn every_miss_is_a_gap(strip: Strip, now: Tick, period: Size) {
 
   spec axis = strip.axis
   spec offset = axis.column_of(strip.rate, period) - axis.leftmost(now)
-  spec age = now - (period * every_tick).ceil_div(strip.rate)
-  claim if now <= axis.window or age * axis.columns <= axis.window * (axis.columns - 1) {
+  spec start = (period * every_tick).ceil_div(strip.rate)
+  claim if axis.ends(now) returns (from, to) and from <= start <= to {
     if strip.columns(now) returns marks { marks[offset].says(:miss) }
   }
 
