@@ -1,9 +1,7 @@
 # Notes
 
 ## Open questions
-- **Should the time axis say where the chart really starts?** Taken as no: it gives the window's
-  start, though a chart scrolls by whole columns. With `--for 6360ms --window 6s` it says 360ms, but
-  the chart starts at 375ms, so a miss at 360ms has no gap. That falls short of rule 4.
+None.
 
 ## Rules that must always hold
 1. The controller is never paused or written to. It does just what it would do unwatched.
@@ -20,6 +18,7 @@
    have left room for.
 9. A number on the screen is never just a part of the true number.
 10. `plan` names every variable whose read is too long, and no other.
+11. Every missed sample whose period starts between the two times on the axis has a gap.
 
 ## Other rules
 - An update counter is a 32-bit word that the controller adds 1 to before an update and again after
@@ -62,7 +61,8 @@
 - A sample is drawn across its own period, and never held over a missed one.
 - A chart scrolls by whole columns, two to a character. So in a run that's longer than the window,
   up to a column's worth of the window's start may be off its edge. The table still counts any
-  misses there.
+  misses there. Live or not, the left end of the time axis is when the leftmost column begins,
+  rounded up to a millisecond.
 - Each chart's scale fits the values that it shows. A NaN or an infinity counts as kept, and is
   marked under the chart instead of being plotted.
 - An integer is shown exactly, and a float is rounded to six significant digits.

@@ -115,9 +115,9 @@ Proved, for calls that return:
   the reads at 500 Hz or more, and no others, in the plan's order.
 - **A chart's column** is marked with a miss just if one of its periods was missed, and the line
   under the chart is built with a gap just there. A column's lowest and highest values are those of
-  its own periods. Every miss is in some column if the run fits in the window. Otherwise that holds
-  for all of the window but its oldest column's worth. Telling which values are finite, and drawing
-  the trace, are only tested.
+  its own periods. Telling which values are finite, and drawing the trace, are only tested.
+- **The time axis** starts at the first tick that hasn't scrolled off the chart. Every miss whose
+  period starts between its two times is marked in a column.
 - **A line of the live screen** is never cut inside a piece that's marked as whole, and has every
   piece up to the first that doesn't fit. That each number is marked so is only tested.
 
@@ -131,7 +131,8 @@ Checked as it runs, where a failure would stop the program:
 
 Only tested, on generated watch lists and ports:
 - Every value that's kept was whole, and was in memory in the tick that it's dated by.
-- The printed table, titles, scales and gaps are what a plain model makes of the readings.
+- The printed table, titles, scales, gaps and time axis are what a plain model makes of the
+  readings.
 - Merging never needs more words than reading each variable alone.
 - If no value is discarded, and the port has room for every read with the longest to spare, no
   sample is missed. However slow the port is, every variable keeps getting its turn.

@@ -62,7 +62,9 @@ fn lines_for(channel: Channel, now: Tick, width: Size, height: Size, room: Int) 
 }
 
 fn time_axis(now: Tick, width: Size, room: Int) -> Text {
-  from = if now > window { "{now - window}ms" } else { "0s" }
+  // The chart has scrolled by a whole number of columns, two to a character.
+  scrolled = (max(now - window, 0) * 2 * width).ceil_div(window)
+  from = if now > window { "{(scrolled * window).ceil_div(2 * width)}ms" } else { "0s" }
   to = " {max(now, window)}ms"
   fitting([from, to.pad_start(max(width + 2 - from.size, 0))], room)
 }

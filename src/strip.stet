@@ -28,6 +28,12 @@ pub spec fn Axis.columns_begun(self, now: Tick) -> Int { (now * @columns).ceil_d
 // The column that's at the chart's left edge.
 pub spec fn Axis.leftmost(self, now: Tick) -> Int { max(@columns_begun(now) - @columns, 0) }
 
+// Returns the column at the chart's left edge, and the first that hasn't begun.
+fn Axis.columns_shown(self, now: Tick) -> (Int, Int) {
+  end = (now * @columns).ceil_div(@window)
+  (max(end - @columns, 0), end)
+}
+
 // Returns the times at the chart's left and right ends.
 pub fn Axis.ends(self, now: Tick) -> (Tick, Tick) {
   // The left one is the first tick that hasn't scrolled off.
@@ -37,8 +43,8 @@ pub fn Axis.ends(self, now: Tick) -> (Tick, Tick) {
 
   claim result.1 == max(now, @window)
 
-  end = max(now, @window)
-  (end - @window, end)
+  first = @columns_shown(now).0
+  (Tick((first * @window).ceil_div(@columns)), max(now, @window))
 }
 
 pub data Levels { low: Level, high: Level, last: Level } where low <= last <= high
@@ -148,8 +154,7 @@ pub fn Strip.columns(self, now: Tick) -> List<Mark> {
     }
   }
 
-  end = (now * @axis.columns).ceil_div(@axis.window)
-  start = max(end - @axis.columns, 0)
+  (start, end) = @axis.columns_shown(now)
   var runs = @runs.map(run => run), marks = List.filled(@axis.columns, Mark {})
   if @misses_before(period_at(@rate, now)) is some(misses) { runs.push(misses) }
   prove every column in start..end {
