@@ -338,6 +338,27 @@ test "a bad watch list or port is refused" with scenarios {
   })
 }
 
+test "a lone carriage return ends a line of a watch list, and its comment" with scenarios {
+  with_tool(() => {
+    list = "base 0x1004 f64 250 0x1000 # degrees\rtool_x 0x3004 f64 250 0x3000\r\n"
+      + "uptime 0x4004 u64 125 0x4000\r"
+    expected = """
+       Hz  words  bursts             variables
+      250      8  0x1000+3 0x1000+1  base
+      250      8  0x3000+3 0x3000+1  tool_x
+      125      8  0x4000+3 0x4000+1  uptime
+
+      The reads need 5000 of the port's 12000 words a second.
+
+      """
+    expect run_command("plan -", input: list) == CommandResult { stdout: expected }
+    expect run_command("plan -", input: "# arm\rbase 0x1004 f64 50 0x1000\r\nspeed 0x1034 f16 50\r")
+      == refusal(
+        "scope: line 3: the type has to be u8, i8, u16, i16, u32, i32, f32, u64, i64 or f64"
+      )
+  })
+}
+
 test "a reader that goes away ends the tool with 141" with scenarios {
   with_tool(() => {
     process = start_command("map")
