@@ -40,3 +40,31 @@ test "a value that's unaligned can lie in three words" {
   wide = parse("a 7 i64 1 0")[0]
   expect wide.first_word() == 1 and wide.last_word() == 3
 }
+
+table Ending | text: Str {
+  lf         | "\n"
+  cr_lf      | "\r\n"
+  cr         | "\r"
+}
+
+type Entry { has_variable: Bool, has_comment: Bool, ending: Ending }
+
+test "each line is read and counted, however it and the others end" (entries: List<Entry>) {
+  var text = "", names = List<Text>(), count = 0
+  for entry in entries {
+    var line = ""
+    if entry.has_variable {
+      names.push("v{count}")
+      line.add("v{count} 0 u8 1")
+    }
+
+    if entry.has_comment { line.add("# note") }
+
+    // An LF straight after a CR is the rest of that line's end.
+    if not (text.ends_with("\r") and line.is_empty() and entry.ending is :lf) { count += 1 }
+    text.add(line + entry.ending.text)
+  }
+
+  expect parse(text).map(variable => variable.name) == names
+  expect parse(text + "wrong") fails BadLine { number: count + 1, problem: :wrong_fields }
+}
