@@ -53,7 +53,7 @@ A watch list is a file, or `-` for standard input, with a line for each variable
 
 The types are u8, i8, u16, i16, u32, i32, f32, u64, i64 and f64. Memory is 64 KiB of little-endian
 32-bit words. A value that lies in more than one word needs the address of its update counter.
-Rates go from 0.001 to 1000 Hz.
+Rates go from 0.001 to 1000 Hz. A line ends with LF, CR LF or a lone CR.
 
 ## The port
 A tick is 1 ms. The port carries `--words` words in each (12 by default), and starting a burst takes

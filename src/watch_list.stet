@@ -38,9 +38,10 @@ pub table Problem | message: LogLine {
 
 pub data BadLine { number: Int, problem: Problem }
 
+// A line ends with LF, CR LF or a lone CR.
 pub fn parse(text: Str) -> List<Variable> {
   var variables = List<Variable>()
-  for index, line in text.lines() {
+  for index, line in text.replace("\r\n", "\n").replace("\r", "\n").lines() {
     (content, _) = line.cut('#')
     if content.is_blank() { continue }
     variable = parse_variable(content.words().list()) catch problem {
