@@ -456,6 +456,17 @@ test "live charts need a terminal" with scenarios {
   })
 }
 
+const needs_keys = "scope: --live needs a terminal for its keys"
+
+test "a live run whose input is redirected says that it needs a terminal for its keys"
+    with scenarios {
+  with_tool(() => {
+    process = start_command("plot arm --live", piped_input: "", has_terminal: true)
+    expect process.wait_for_exit(1s) == 2
+    expect process.terminal_output().trim() == needs_keys
+  })
+}
+
 test "a live run ends with 2 if its screen can no longer be drawn on" with scenarios {
   with_tool(() => {
     process = start_command("plot arm --live", has_terminal: true)
