@@ -467,6 +467,44 @@ test "a live run whose input is redirected says that it needs a terminal for its
   })
 }
 
+test "however its streams are redirected, a live run works or says what it lacks" with scenarios {
+  (file, is_input_piped) = each(("arm", false), ("arm", true), ("-", true))
+  has_piped_output = each(false, true)
+  with_tool(() => {
+    piped_input: [u8]? = if is_input_piped { arm_list.bytes } else { none }
+    process = start_command(
+      "plot {file} --live",
+      piped_input: piped_input,
+      has_piped_output: has_piped_output,
+      has_terminal: true,
+    )
+    if has_piped_output {
+      expect process.wait_for_exit(1s) == 2
+      expect process.terminal_output().trim() == "scope: --live needs a terminal"
+    } else if is_input_piped and file != "-" {
+      expect process.wait_for_exit(1s) == 2
+      expect process.terminal_output().trim() == needs_keys
+    } else {
+      expect becomes_true(1s, () => screen(process).contains("q quits"))
+      process.type_text("q")
+      expect process.wait_for_exit(1s) == 0
+      expect after_the_screen(process).contains("achieved Hz")
+    }
+  })
+}
+
+test "keys that fail during a run aren't called missing, even if the list was piped in"
+    with scenarios {
+  with_tool(() => {
+    process = start_command("plot - --live", piped_input: arm_list, has_terminal: true)
+    _ = tasks.sleep(200ms)
+    Stdin.read.answer_next(:failed(:invalid))
+    process.type_text("x")
+    expect process.wait_for_exit(1s) == 2
+    expect after_the_screen(process).contains("scope: can't use the terminal")
+  })
+}
+
 test "a live run ends with 2 if its screen can no longer be drawn on" with scenarios {
   with_tool(() => {
     process = start_command("plot arm --live", has_terminal: true)
