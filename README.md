@@ -42,7 +42,8 @@ no sample, and the line under it has a gap wherever any was missed. If a variabl
 to a column, zoom in with `--window 100ms` to see each one. `scope plot --help` lists the options.
 
 With `--live`, the charts are cut to fit the terminal, but each number is shown whole or left out. A
-scale that doesn't fit beside its chart goes after the title.
+scale that doesn't fit beside its chart goes after the title. `--live` needs a terminal for its keys
+too, so its input can be redirected only to give it the watch list, with `-`.
 
 ## Watch lists
 A watch list is a file, or `-` for standard input, with a line for each variable:

@@ -58,6 +58,7 @@ type Failure =
   | bad_line(watch_list.BadLine)
   | no_variables
   | no_terminal
+  | no_keys
   | broken_terminal(system.FsError)
 
 fn load(file: cli.FileOrDash) -> List<Variable> {
@@ -92,6 +93,8 @@ fn watch_live(edit scope: Scope, end: Tick, height: Height) {
   received = live.show(edit scope, end, height) catch e {
     fail match e {
       terminal.NoTerminal(_) => Failure.no_terminal
+      // After a list that's read from `-`, the terminal has become the input.
+      system.FsError(:invalid) if not Terminal.is_terminal(:input) => Failure.no_keys
       system.FsError(reason) => Failure.broken_terminal(reason)
     }
   }
@@ -120,6 +123,7 @@ fn main() -> u8 {
       :bad_line(line) => io.report(2, "scope: line {line.number}: {line.problem.message}")
       :no_variables => io.report(2, "scope: the watch list has no variables")
       :no_terminal => io.report(2, "scope: --live needs a terminal")
+      :no_keys => io.report(2, "scope: --live needs a terminal for its keys")
       :broken_terminal(reason) => io.report(2, "scope: can't use the terminal: {reason}")
     }
   }
