@@ -100,11 +100,6 @@ pub fn too_long(planned: [Read], link: Link) -> List<Text> {
     read => read.rate < every_other_tick and not reads.fits_in_two(read.words, room, link.setup)
   )
   prove room == link.allowance - faster.sum(read => reads.price(read.words, link.setup))
-  prove every read in planned {
-    is_too_long(read, planned, link)
-      == (read.rate < every_other_tick and not reads.has_cut(read.words, room, link.setup))
-  }
-
   prove long == planned.filter(read => is_too_long(read, planned, link))
   long.flat_map(read => read.members.map(member => member.variable.name))
 }

@@ -7,12 +7,14 @@ proof fn longest_is_best(words: [Word], room: Int, setup: Size, longest: Int) {
   require longest == words.size or price(words[..longest + 1], setup) > room
   claim has_cut(words, room, setup) == (price(words[longest..], setup) <= room)
 
+  // An earlier cut leaves a second part that's no cheaper.
   prove every cut in 0..=longest {
     price(words[longest..], setup) <= price(words[cut..], setup)
   } by {
     end_costs_no_more(words[cut..], setup, longest - cut)
   }
 
+  // A later one has a first part that doesn't fit.
   prove every cut in longest + 1..=words.size { price(words[..cut], setup) > room } by {
     start_costs_no_more(words[..cut], setup, longest + 1)
   }
