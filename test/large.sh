@@ -27,3 +27,7 @@ for seed in 1 2 3 4 5; do
   cat fast angles | "$PROGRAM" plot - --for 1m --seed "$seed" > out
   test "$(grep -cE '^(a|b|v[0-9]+) +[0-9]+ +[0-9]+ +[0-9]+ +0 +[0-9]+$' out)" = 8
 done
+
+# On a port that the fast variables fill, `plan` names all the others, here with CR line ends.
+sed "s/$/ 4096/" everything | cat fast - | tr '\n' '\r' | "$PROGRAM" plan - --words 6 > out
+test "$(tail -n 1 out | grep '^Too long' | tr ' ' '\n' | grep -cE '^v[0-9]+$')" = 16384
