@@ -85,12 +85,12 @@ terminal that's missing or fails, and with 3 if its output couldn't be written.
 - **That leaves little room to read discarded values again:** the port would be crowded if each read
   that has a counter were made twice. Lower the rates of the variables that have counters, since
   those count double, or raise `--words`.
-- **Too long to go between the faster reads:** the reads at 500 Hz or more leave some room in a tick,
-  and these variables' slower reads can't be cut in two parts that each fit in it. They or the
-  faster ones may lose samples, however idle the port is. Raise `--words`, or take some of the
-  faster variables out or below 500 Hz. Lowering the named variables' rates doesn't by itself make
-  their reads shorter, but watching fewer of those that share a read can. This line comes last, and
-  can follow any of the others.
+- **Too long to go between the faster reads:** these variables' reads can't be cut in two parts that
+  each fit in what the reads at 500 Hz or more leave of a tick. They or the faster ones may lose
+  samples, however idle the port is. Raise `--words`, or take some of the faster variables out or
+  below 500 Hz. Lowering the named variables' rates doesn't by itself make their reads shorter, but
+  watching fewer of those that share a read can. This line comes last, and can follow any of the
+  others.
 
 **A list with no warning can still lose samples to updates,** if a value is discarded each time that
 it's read in a period. `plot` counts what was really missed.
@@ -112,8 +112,9 @@ Proved, for calls that return:
   other's. The count of misses is the number of periods that ended without a value.
 - **The achieved rate** is right to a thousandth of a hertz, rounded down. It equals the wanted rate
   only if none was missed.
-- **The variables that are too long** are all those of the plan's reads that no cut would fit between
-  the reads at 500 Hz or more, and no others, in the plan's order.
+- **The names that are found too long** are just those in the plan's slower reads that no cut would
+  fit between the reads at 500 Hz or more, in the plan's order. That each variable is in one of the
+  plan's reads is only tested.
 - **A chart's column** is marked with a miss just if one of its periods was missed, and the line
   under the chart is built with a gap just there. A column's lowest and highest values are those of
   its own periods. Telling which values are finite, and drawing the trace, are only tested.
@@ -123,7 +124,7 @@ Proved, for calls that return:
   piece up to the first that doesn't fit. That each number is marked so is only tested.
 
 The proofs stop short of the printed text. Putting each count, rate and chart beside the right name
-is only tested.
+is only tested, and so is printing the warnings and the axis's times.
 
 Checked as it runs, where a failure would stop the program:
 - Each planned read has all of its variables' words, between two looks at their counter.
