@@ -19,6 +19,10 @@ None.
 9. A number on the screen is never just a part of the true number.
 10. `plan` names every variable whose read is too long, and no other.
 11. Every missed sample whose period starts between the two times on the axis has a gap.
+12. The trigger fires at the first place where my kept samples call for it, and nowhere else.
+13. Each value that's given for the trigger's time is from that time's own period, however the read
+    was split, delayed or made again.
+14. A trigger changes nothing that's read, and memory doesn't grow with the wait or the hold.
 
 ## Other rules
 - An update counter is a 32-bit word that the controller adds 1 to before an update and again after
@@ -66,7 +70,19 @@ None.
 - Each chart's scale fits the values that it shows. A NaN or an infinity counts as kept, and is
   marked under the chart instead of being plotted.
 - An integer is shown exactly, and a float is rounded to six significant digits.
-- The same watch list, port, length, window and seed give the same summary, live or not.
+- The same watch list, port, length, window, trigger and seed give the same summary, live or not.
 - On the live screen, a name that has a digit is whole or left out, like a number.
 - With `--live`, q or Ctrl-C stops and prints the summary. A signal ends the program without one,
   and so does a terminal that can no longer be drawn on or read from.
+- A trigger's level is digits, with an optional `-` or `+`, and an optional point that has digits on
+  both sides. It may be of any length, and needn't be in the variable's range. Beyond a float's
+  range, the nearest value is the largest finite one of that sign.
+- A NaN doesn't meet even `!=`, so it arms a trigger. An infinity is compared like any other value,
+  and the two zeros are equal.
+- A read that's unfinished when the run ends gives no sample. So if its period has ended, it's
+  `missed` at the trigger's time, as it is in the table.
+- The trigger's time has scrolled off once it's before the left end of the time axis.
+- With a trigger, the live charts leave a line for the `^` from the start, so they keep their height
+  when it fires. On a screen that's too low for them, it's cut off like the time axis.
+- If q ends a run before its trigger has fired, the exit code is 1. If the summary can't be written,
+  it's 3, fired or not.
