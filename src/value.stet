@@ -55,11 +55,15 @@ pub fn Kind.fraction(self, level: Level, low: Level, high: Level) -> F64 {
   (F64.from_ordered_bits(level) / unit - bottom / unit) / (top / unit - bottom / unit)
 }
 
+// Returns the value that a level stands for, if the kind isn't a float.
+pub fn Kind.integer_of(self, level: Level) -> i128 {
+  if @family is :signed { Int.wrap(level ^ sign_bit) } else { level }
+}
+
 // Prints an integer exactly, and a float to six significant digits.
 pub fn Kind.text_of(self, level: Level) -> Text {
   match @family {
-    :unsigned => "{level}"
-    :signed => "{Int.wrap(level ^ sign_bit)}"
+    :unsigned | :signed => "{@integer_of(level)}"
     :float => printf.format_double(F64.from_ordered_bits(level), 'g', 6)
   }
 }
