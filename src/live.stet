@@ -15,8 +15,8 @@ const go_home = "\u{1b}[H"
 const erase_line_end = "\u{1b}[K"
 const erase_below = "\u{1b}[J"
 
-// Watches until the tick `end`, or until the user quits. Returns the signal that stopped it, if
-// any. Fails if the terminal does.
+// Watches until the tick `end`, or until a trigger ends the run or the user quits. Returns the
+// signal that stopped it, if any. Fails if the terminal does.
 pub fn show(edit scope: Scope, end: Tick, height: Height) -> unix.SignalKind? {
   (_, signal) = terminal.full_screen(1s, screen => {
     (screen_failure, keys_failure) =
@@ -42,7 +42,7 @@ fn wait_for_quit() -> FsError? {
 // Returns the reason, if it stopped because the terminal failed.
 fn animate(edit scope: Scope, end: Tick, height: Height, screen: terminal.Screen) -> FsError? {
   start = Clock.monotonic()
-  while scope.now() < end and tasks.sleep(frame_time) is :woke {
+  while scope.now() < end and not scope.has_stopped() and tasks.sleep(frame_time) is :woke {
     // If it falls behind, it catches up a second at a time, so that keys still work.
     due = min((Clock.monotonic() - start).ms(), scope.now() + ticks_per_second)
     scope.run_until(min(due, end))

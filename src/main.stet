@@ -3,7 +3,9 @@ import cli
 import io
 import system
 import terminal
+import ./capture { Request }
 import ./chart { Height }
+import ./condition
 import ./debug_port { Allowance, DebugPort, Link }
 import ./live
 import ./plan
@@ -13,6 +15,7 @@ import ./report
 import ./sampler { Sampler }
 import ./scope { Scope }
 import ./strip { Axis }
+import ./trigger { Hold }
 import ./watch_list { Variable }
 
 // The port is used nowhere but in the one function that's proved to keep to its allowance.
@@ -34,14 +37,21 @@ type Command =
 
 data Plot {
   live: Bool,          // run in real time, and draw the charts as they grow
-  length: Length?,     // how long to watch: 3s by default, or with --live until you press q
+  length: Length?,     // how long to watch: 3s, or 60s with --trigger, or with --live until q
   seed: u64 = 1,       // picks the controller's noise
-  window: Length?,     // chart only this much of the end: all by default, or with --live 3s
+  window: Length?,     // how much of the end to chart: all, or 3s with --live, 1s with --trigger
   width: Width = 64,   // how many characters wide each chart is
   height: Height = 4,  // how many lines high
+  trigger: Text?,      // wait until a variable comes to meet a condition, such as 'current>4400'
+  hold: Hold?,         // for how many of its periods in a row it has to meet it (1 by default)
+  after: Length?,      // how long to go on after the trigger: half the window by default
 }
+  where trigger is not none or hold is none, "--hold needs --trigger",
+    trigger is not none or after is none, "--after needs --trigger"
 
 const default_length = 3s
+const trigger_length = 60s
+const trigger_window = 1s
 const longest = 87_600h
 
 type Width = Int where 1 <= it <= 10_000, "has to be from 1 to 10000"
@@ -51,12 +61,15 @@ type Length = Duration
     "has to be whole milliseconds, from 1ms to ten years"
 
 Options is cli.Cli { command as "COMMAND" }
-Plot is cli.Cli { length as "--for TIME" }
+Plot is cli.Cli { length as "--for TIME", trigger as "--trigger CONDITION" }
 
 type Failure =
   | unreadable(io.Error)
   | bad_line(watch_list.BadLine)
   | no_variables
+  | bad_condition
+  | unknown_name(Text)
+  | repeated_name(Text)
   | no_terminal
   | no_keys
   | broken_terminal(system.FsError)
@@ -73,11 +86,34 @@ fn load(file: cli.FileOrDash) -> List<Variable> {
 
 fn ticks_in(length: Length) -> Tick { Tick(length.ms()) }
 
-fn watch(variables: [Variable], link: Link, plot: Plot) -> Text {
-  length = plot.length else if plot.live { longest } else { default_length }
-  window = plot.window else if plot.live { min(length, default_length) } else { length }
+// Returns the longest that the run may last, and its window.
+fn Plot.times(self) -> (Length, Length) {
+  usual = if @trigger is none { default_length } else { trigger_length }
+  length = @length else if @live { longest } else { usual }
+  if @trigger is not none { return (length, @window else trigger_window) }
+  (length, @window else if @live { min(length, default_length) } else { length })
+}
+
+fn Plot.request(self, variables: [Variable], window: Tick) -> Request? {
+  wanted = condition.parse(try @trigger) else fail Failure.bad_condition
+  name = wanted.name
+  index = variables.find_where(each => each.name == name) else fail Failure.unknown_name(name)
+  if variables.count(each => each.name == name) > 1 { fail Failure.repeated_name(name) }
+  Request {
+    index,
+    threshold: wanted.threshold(variables[index].kind),
+    hold: @hold else 1,
+    after: @after.map(after => ticks_in(after)) else window.ceil_div(2),
+  }
+}
+
+// What to print, and the exit code if that succeeds.
+type Outcome { output: Text, exit_code: u8 = 0 }
+
+fn watch(variables: [Variable], link: Link, plot: Plot) -> Outcome {
+  (length, window) = plot.times()
   axis = Axis { window: ticks_in(window), columns: plot.width * chart.dots_across }
-  var scope = Scope.new(variables, link, axis)
+  var scope = Scope.new(variables, link, axis, plot.request(variables, axis.window))
   with DebugPort = Probe.new(link, plot.seed) {
     if plot.live {
       watch_live(edit scope, ticks_in(length), plot.height)
@@ -86,7 +122,8 @@ fn watch(variables: [Variable], link: Link, plot: Plot) -> Text {
     }
   }
 
-  report.summary(scope, plot.height)
+  never_fired = scope.capture is some(capture) and capture.time() is none
+  Outcome { output: report.summary(scope, plot.height), exit_code: if never_fired { 1 } else { 0 } }
 }
 
 fn watch_live(edit scope: Scope, end: Tick, height: Height) {
@@ -102,11 +139,11 @@ fn watch_live(edit scope: Scope, end: Tick, height: Height) {
   if received is some(signal) { Signals.exit_with_signal(signal) }
 }
 
-fn run(options: Options) -> Text {
+fn run(options: Options) -> Outcome {
   link = Link { allowance: options.words, setup: options.setup }
   match options.command {
-    :map => report.memory_map()
-    :plan(file) => report.plan_table(plan.plan(load(file), link), link)
+    :map => Outcome { output: report.memory_map() }
+    :plan(file) => Outcome { output: report.plan_table(plan.plan(load(file), link), link) }
     :plot(file, plot) => watch(load(file), link, plot)
   }
 }
@@ -114,28 +151,35 @@ fn run(options: Options) -> Text {
 fn main() -> u8 {
   options = cli.read<Options>("scope", prints_help: false) catch e {
     if e.reason is not :help { return cli.report(e) }
-    return print(e.help.map(line => "{line}\n").join(""))
+    return print(Outcome { output: e.help.map(line => "{line}\n").join("") })
   }
 
-  output = run(options) catch failure {
+  outcome = run(options) catch failure {
     return match failure {
       :unreadable(e) => io.report(2, "scope: {e}")
       :bad_line(line) => io.report(2, "scope: line {line.number}: {line.problem.message}")
       :no_variables => io.report(2, "scope: the watch list has no variables")
+      :bad_condition => io.report(
+        2,
+        "scope: --trigger: expected a name, one of > >= < <= = !=, and a decimal level",
+      )
+      :unknown_name(name) => io.report(2, "scope: --trigger: {name} isn't in the watch list")
+      :repeated_name(name) =>
+        io.report(2, "scope: --trigger: {name} is in the watch list more than once")
       :no_terminal => io.report(2, "scope: --live needs a terminal")
       :no_keys => io.report(2, "scope: --live needs a terminal for its keys")
       :broken_terminal(reason) => io.report(2, "scope: can't use the terminal: {reason}")
     }
   }
 
-  print(output)
+  print(outcome)
 }
 
 // Returns the exit code.
-fn print(output: Str) -> u8 {
-  io.with_stdout(add => add(output)) catch e {
+fn print(outcome: Outcome) -> u8 {
+  io.with_stdout(add => add(outcome.output)) catch e {
     return io.report(3, "scope: the output is incomplete: {e}")
   }
 
-  0
+  outcome.exit_code
 }

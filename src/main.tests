@@ -313,6 +313,85 @@ test "a length of time has to be whole ticks" with scenarios {
   })
 }
 
+const gripper = "gripper 0x4011 u8 100\n"
+
+test "a run ends --after its trigger, or with the tick that it fires in, and never after --for"
+    with scenarios {
+  (options, ticks) = each(
+    ("", 1510),
+    ("--window 21ms", 1021),
+    ("--after 2s", 3010),
+    ("--after 1ms", 1011),
+    ("--after 1ms --hold 3", 1031),
+    ("--for 1011ms", 1011),
+  )
+  with_tool(() => {
+    ran = run_command("plot - --trigger gripper=1 {options}", input: gripper)
+    expect ran.exit_code == 0 and ran.stdout.contains("In {ticks} ticks")
+    expect ran.stdout.contains(
+      "allows.\n\nTriggered at 1.01s. gripper was 0 at 1s, with 0 missed between.\n"
+    )
+  })
+}
+
+test "a trigger that never fires waits for a minute, and exits with 1" with scenarios {
+  with_tool(() => {
+    ran = run_command("plot - --trigger a=1 --width 10", input: "a 0x8000 u8 1")
+    expect ran.exit_code == 1 and ran.stdout.contains("┘\n59s      60s\n")
+    expect ran.stdout.ends_with("No trigger. Samples of a: 0 met it, 60 didn't, 0 missed.\n")
+  })
+}
+
+test "a condition that's met from the start doesn't fire the trigger" with scenarios {
+  with_tool(() => {
+    stdout = """
+      base = 29.4078  (833.333 of 1000 Hz)
+      │⠉⠉⠈⠉⠉⠉⠉⠉⠉⠉⠉⠉⠉⠁⠉⠁⠉⠁⠒⠂⠒⠂⠒⠂⠤⠄⠤⠄⣀⡀│ 29.4078 to 30
+      └── ────────── ─ ─ ─ ─ ─ ─ ─ ─ ┘
+      0s                          60ms
+      {report.legend}
+
+      variable  wanted Hz  achieved Hz  kept  missed  discarded
+      base           1000      833.333    50      10         10
+
+      In 60 ticks, the port carried 480 of the 720 words that it allows.
+
+      No trigger. Samples of base: 50 met it, 0 didn't, 10 missed.
+
+      """
+    arguments = "plot - --trigger base<=30 --for 60ms --window 60ms --width 30 --height 1"
+    expect run_command(arguments, input: "base 0x1004 f64 1000 0x1000\n")
+      == CommandResult { exit_code: 1, stdout }
+  })
+}
+
+test "a bad trigger is refused" with scenarios {
+  with_tool(() => {
+    expect run_command("plot arm --trigger base>x")
+      == refusal("scope: --trigger: expected a name, one of > >= < <= = !=, and a decimal level")
+    expect run_command("plot arm --trigger elbow>1")
+      == refusal("scope: --trigger: elbow isn't in the watch list")
+    expect run_command(
+      "plot - --trigger speed>100",
+      input: "speed 0x1034 f32 100\nspeed 0x1038 f32 100\n",
+    ) == refusal("scope: --trigger: speed is in the watch list more than once")
+    for hold in ["0", "-1"] {
+      expect run_command("plot arm --trigger base>1 --hold {hold}")
+        == refusal("scope: --hold: has to be at least 1 (see --help)")
+    }
+
+    for after in ["0s", "1500us", "87601h"] {
+      expect run_command("plot arm --trigger base>1 --after {after}") == refusal(
+        "scope: --after: has to be whole milliseconds, from 1ms to ten years (see --help)"
+      )
+    }
+
+    expect run_command("plot arm --hold 1") == refusal("scope: --hold needs --trigger (see --help)")
+    expect run_command("plot arm --after 1s")
+      == refusal("scope: --after needs --trigger (see --help)")
+  })
+}
+
 test "the map is a watch list" with scenarios {
   with_tool(() => {
     map = run_command("map").stdout

@@ -1,5 +1,6 @@
 // The text that the commands print.
 import unicode
+import ./capture { Capture }
 import ./chart { Height }
 import ./debug_port { Link }
 import ./line { Line, Piece }
@@ -10,6 +11,8 @@ import ./read as reads { Read }
 import ./scope { Channel, Scope }
 import ./symbols { Symbol }
 import ./tally { Tally }
+import ./trigger { Sample }
+import ./value { Kind }
 
 // Lists the controller's variables as a watch list, for the user to cut down.
 pub fn memory_map() -> Text {
@@ -89,12 +92,13 @@ pub fn charts(scope: Scope, height: Height, columns: Size? = none) -> List<Line>
   }
 
   (start, end) = scope.axis.ends(now)
-  from = "{Duration.from_ms(start)}"
-  to = "{Duration.from_ms(end)}"
+  (from, to) = (time_text(start), time_text(end))
   gap = max(scope.axis.columns / chart.dots_across + 2 - from.size - to.size, 1)
   lines.push(Line { pieces: [:whole(from), :whole(" ".repeat(gap) + to)] })
   lines
 }
+
+fn time_text(tick: Tick) -> Text { "{Duration.from_ms(tick)}" }
 
 fn title_of(channel: Channel, now: Tick) -> Line {
   (variable, tally) = (channel.variable, channel.tally)
@@ -114,7 +118,26 @@ fn achieved_text(tally: Tally, now: Tick) -> Text {
 // All that there is to say when the watching has ended.
 pub fn summary(scope: Scope, height: Height) -> Text {
   lines = charts(scope, height).map(line => line.text())
-  "{lines.join("\n")}\n{legend}\n\n{rates_table(scope)}"
+  var text = "{lines.join("\n")}\n{legend}\n\n{rates_table(scope)}"
+  if scope.capture is some(capture) { text.add("\n{trigger_text(scope, capture)}") }
+  text
+}
+
+fn trigger_text(scope: Scope, capture: Capture) -> Text {
+  (channel, trigger) = (scope.channels[capture.request.index], capture.trigger)
+  (name, kind) = (channel.variable.name, channel.variable.kind)
+  row = trigger.fired() else {
+    missed = channel.tally.missed(scope.now())
+    counts = "{trigger.met} met it, {trigger.unmet} didn't, {missed} missed"
+    return "No trigger. Samples of {name}: {counts}.\n"
+  }
+
+  before = "{name} was {sample_text(row.armed_by, kind)}"
+  "Triggered at {time_text(row.start)}. {before}, with {row.missed} missed between.\n"
+}
+
+fn sample_text(sample: Sample, kind: Kind) -> Text {
+  "{kind.text_of(sample.level)} at {time_text(sample.tick)}"
 }
 
 fn rates_table(scope: Scope) -> Text {

@@ -1,4 +1,5 @@
 // Watches variables, and keeps what there is to show of each.
+import ./capture { Capture, Request }
 import ./debug_port { Link }
 import ./rate { Tick, every_tick, period_at }
 import ./sampler { Reading, Sampler }
@@ -53,6 +54,7 @@ pub type Scope {
   pub readonly axis: Axis,
   pub readonly sampler: Sampler,
   pub readonly channels: List<Channel>,
+  pub readonly capture: Capture?,  // only if there's a trigger
 }
   // Each variable has a channel, which has recorded all of its readings and no others.
   claim @channels.size == @sampler.variables.size
@@ -71,7 +73,7 @@ spec fn Channel.is_current(self, axis: Axis, now: Tick) -> Bool {
   @strip.axis == axis and @strip.periods.size <= now * @variable.rate / every_tick + 1
 }
 
-pub fn Scope.new(variables: [Variable], link: Link, axis: Axis) -> Scope {
+pub fn Scope.new(variables: [Variable], link: Link, axis: Axis, request: Request? = none) -> Scope {
   claim result.sampler.variables == variables and result.sampler.packet.link == link
 
   Scope {
@@ -82,18 +84,25 @@ pub fn Scope.new(variables: [Variable], link: Link, axis: Axis) -> Scope {
       tally: Tally.new(variable.rate),
       strip: Strip.new(axis, variable.rate),
     }),
+    capture: request.map(asked => Capture.new(variables, asked)),
   }
 }
 
 pub fn Scope.now(self) -> Tick { @sampler.now }
 
+// Whether a trigger has fired, and the time that was asked for after it has passed.
+pub fn Scope.has_stopped(self) -> Bool { @capture is some(capture) and capture.is_over(@now()) }
+
 pub fn Scope.run_until(edit self, end: Tick) {
-  claim @sampler.now == max(end, old @sampler.now)
+  // Only a trigger ends a run early.
+  claim old @sampler.now <= @sampler.now <= max(end, old @sampler.now)
+  claim @sampler.now >= end or @has_stopped()
+  claim (@capture is none) == (old @capture is none)
   claim @sampler.variables == old @sampler.variables
     and @sampler.packet.link == old @sampler.packet.link
 
   var readings = List<Reading>()
-  while @sampler.now < end {
+  while @sampler.now < end and not @has_stopped() {
     invariant @channels.size == @sampler.variables.size
     invariant every index, channel in @channels {
       channel.variable == @sampler.variables[index]
@@ -114,6 +123,8 @@ pub fn Scope.run_until(edit self, end: Tick) {
 
       @channels[reading.index].record(reading)
     }
+
+    if edit @capture is some(capture) { capture.record(readings) }
   }
 }
 
