@@ -1,6 +1,6 @@
 // The text that the commands print.
 import unicode
-import ./capture { Capture }
+import ./capture { Capture, Finding }
 import ./chart { Height }
 import ./debug_port { Link }
 import ./line { Line, Piece }
@@ -133,7 +133,21 @@ fn trigger_text(scope: Scope, capture: Capture) -> Text {
   }
 
   before = "{name} was {sample_text(row.armed_by, kind)}"
-  "Triggered at {time_text(row.start)}. {before}, with {row.missed} missed between.\n"
+  var text = "Triggered at {time_text(row.start)}. {before}, with {row.missed} missed between.\n"
+  for index, each in scope.channels {
+    finding = capture.finding(index, scope.now()) else panic("the trigger has fired")
+    text.add("{each.variable.name} {finding_text(finding, each.variable.kind)}\n")
+  }
+
+  text
+}
+
+fn finding_text(finding: Finding, kind: Kind) -> Text {
+  match finding {
+    :kept(sample) => "= {sample_text(sample, kind)}"
+    :missed => "missed"
+    :not_yet => "not yet"
+  }
 }
 
 fn sample_text(sample: Sample, kind: Kind) -> Text {

@@ -55,6 +55,9 @@ pub fn Sampler.new(variables: [Variable], link: Link) -> Sampler {
   }
 }
 
+// Returns the earliest tick that a reading that's still to come can be dated by.
+pub fn Sampler.earliest_to_come(self) -> Tick { @fetched_at.first() else @now }
+
 // Runs one tick, and appends the readings of the reads that finish in it.
 pub fn Sampler.tick(edit self, edit readings: List<Reading>) {
   // A tick uses the port once, and within its allowance.

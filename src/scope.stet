@@ -111,6 +111,7 @@ pub fn Scope.run_until(edit self, end: Tick) {
     }
 
     spec earlier = @sampler.given
+    earliest = @sampler.earliest_to_come()
     readings.clear()
     @sampler.tick(edit readings)
     for done, reading in readings {
@@ -122,9 +123,8 @@ pub fn Scope.run_until(edit self, end: Tick) {
       }
 
       @channels[reading.index].record(reading)
+      if edit @capture is some(capture) { capture.record(reading, earliest) }
     }
-
-    if edit @capture is some(capture) { capture.record(readings) }
   }
 }
 
