@@ -86,6 +86,20 @@ fn line_for(variable: Variable, own: [Kept], time: Int, now: Int) -> Text {
   "{variable.name} {if period_of(variable, now) == period { "not yet" } else { "missed" }}"
 }
 
+// The line that has a ^ under the character whose two columns hold the trigger's time, if one does.
+fn marker_for(ending: Ending, axis: Axis) -> Text? {
+  time = try ending.time
+  leftmost = max((ending.now * axis.columns).ceil_div(axis.window) - axis.columns, 0)
+  for cell in 0..axis.columns / 2 {
+    from = leftmost + 2 * cell
+    if from * axis.window <= time * axis.columns < (from + 2) * axis.window {
+      return " {" ".repeat(cell)}^"
+    }
+  }
+
+  none
+}
+
 fn request_for(variables: [Variable], index: Size, hold: Hold, after: Tick) -> Request {
   above_zero = condition.parse("v>0") else panic("it's well formed")
   Request { index, threshold: above_zero.threshold(variables[index].kind), hold, after }
@@ -109,8 +123,9 @@ fn check(variables: [Variable], link: Link, axis: Axis, after: Tick, seed: u64) 
       ending = ending_for(variables, kept, request)
       triggered = run_for(ticks, Scope.new(variables, link, axis, request), seed)
       plain = run_for(ending.now, Scope.new(variables, link, axis), seed)
-      expect report.summary(triggered, 1)
-        == "{report.summary(plain, 1)}\n{ending.lines.join("\n")}\n"
+      var lines = report.summary(plain, 1).lines().map(line => Text(line))
+      if marker_for(ending, axis) is some(marker) { lines.insert(3 * variables.size, marker) }
+      expect report.summary(triggered, 1) == "{(lines + [""] + ending.lines).join("\n")}\n"
 
       // It stores only a few samples of each variable, however long the wait or the hold.
       expect triggered.capture?.histories.all(history => history.samples.size <= 4) == true

@@ -73,8 +73,8 @@ fn bursts_text(words: [Word]) -> Text {
   bursts.join(" ")
 }
 
-// Returns each variable's title and chart, and then the time axis that they share. A scale that
-// doesn't fit beside its chart in `columns` is added to the title.
+// Returns each variable's title and chart, any mark for the trigger's time, and then the time axis
+// that they share. A scale that doesn't fit beside its chart in `columns` is added to the title.
 pub fn charts(scope: Scope, height: Height, columns: Size? = none) -> List<Line> {
   now = scope.now()
   var lines = List<Line>()
@@ -89,6 +89,11 @@ pub fn charts(scope: Scope, height: Height, columns: Size? = none) -> List<Line>
 
     lines.push(title)
     lines.append(drawn)
+  }
+
+  if scope.capture?.time() is some(time) and scope.axis.place_of(time, now) is some(column) {
+    // The chart's frame takes the first character.
+    lines.push(Line { pieces: [:cuttable(" ".repeat(1 + column / chart.dots_across) + "^")] })
   }
 
   (start, end) = scope.axis.ends(now)

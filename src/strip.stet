@@ -47,6 +47,12 @@ pub fn Axis.ends(self, now: Tick) -> (Tick, Tick) {
   (Tick((first * @window).ceil_div(@columns)), max(now, @window))
 }
 
+// Returns the column of the chart that holds a tick that has passed, or none if it has scrolled
+// off.
+pub fn Axis.place_of(self, tick: Tick, now: Tick) -> Size? {
+  Size.of(@column_at(tick) - @columns_shown(now).0)
+}
+
 pub data Levels { low: Level, high: Level, last: Level } where low <= last <= high
 
 // What's known of a column. A value that's not finite is neither one of its levels nor a miss.
