@@ -4,7 +4,7 @@ import tasks
 import terminal
 import unix
 import ./chart { Height }
-import ./line { Line }
+import ./line { Line, Piece }
 import ./rate { Tick, ticks_per_second }
 import ./report
 import ./scope { Scope }
@@ -59,7 +59,9 @@ fn animate(edit scope: Scope, end: Tick, height: Height, screen: terminal.Screen
 // Returns the text that redraws the screen. Charts are made lower to fit, and then cut off.
 fn frame(scope: Scope, height: Height, columns: Int, rows: Int) -> Text {
   // A chart also has a title and a baseline, and the screen has the time axis and a status line.
-  fitting = (rows - 2) / scope.channels.size - 2
+  // A trigger's mark has its line from the start, so that the charts don't jump when it fires.
+  shared_lines = if scope.capture is none { 2 } else { 3 }
+  fitting = (rows - shared_lines) / scope.channels.size - 2
 
   // The last column is left empty, since erasing from there would take its character too.
   room = max(columns - 1, 0)
@@ -71,6 +73,12 @@ fn frame(scope: Scope, height: Height, columns: Int, rows: Int) -> Text {
   }
 
   lines.truncate(max(rows - 1, 0))
-  lines.push(Line { pieces: [:cuttable(status)] })
+  lines.push(Line { pieces: trigger_status(scope) + [:cuttable(status)] })
   go_home + lines.map(line => line.cut_to(room)).join(erase_line_end + "\r\n") + erase_below
+}
+
+fn trigger_status(scope: Scope) -> List<Piece> {
+  capture = scope.capture else return []
+  time = capture.time() else return [:cuttable("waiting  ")]
+  [:cuttable("triggered"), :whole(" at {report.time_text(time)}"), :cuttable("  ")]
 }

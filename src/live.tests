@@ -1,4 +1,6 @@
 import unicode
+import ./capture { Request }
+import ./condition
 import ./debug_port { DebugPort, Link }
 import ./probe { Probe }
 import ./rate { hertz_text }
@@ -61,10 +63,14 @@ fn lines_for(channel: Channel, now: Tick, width: Size, height: Size, room: Int) 
   [fitting(title, room)] + labels.map(label => fitting([" ".repeat(width + 2), label], room))
 }
 
-fn time_axis(now: Tick, width: Size, room: Int) -> Text {
+fn left_end(now: Tick, width: Size) -> Int {
   // The chart has scrolled by a whole number of columns, two to a character.
   scrolled = (max(now - window, 0) * 2 * width).ceil_div(window)
-  from = if now > window { "{(scrolled * window).ceil_div(2 * width)}ms" } else { "0s" }
+  (scrolled * window).ceil_div(2 * width)
+}
+
+fn time_axis(now: Tick, width: Size, room: Int) -> Text {
+  from = if now > window { "{left_end(now, width)}ms" } else { "0s" }
   to = " {max(now, window)}ms"
   fitting([from, to.pad_start(max(width + 2 - from.size, 0))], room)
 }
@@ -73,14 +79,20 @@ test "on a screen of any size, each line has its own numbers, whole, and all of 
   ticks: Ticks,
   width: ChartWidth,
   rows: Rows,
+  has_trigger: Bool,
 ) {
   link = Link { allowance: 12, setup: 2 }
   axis = Axis { window, columns: width * chart.dots_across }
-  var scope = Scope.new(watch_list.parse(list), link, axis)
+  falling = condition.parse("電流<-1000") else panic("it's well formed")
+  request = Request { index: 1, threshold: falling.threshold(:i16), hold: 1, after: 300 }
+  var scope =
+    Scope.new(watch_list.parse(list), link, axis, if has_trigger { request } else { none })
   with DebugPort = Probe.new(link, 1) { scope.run_until(ticks) }
 
-  // Three charts of three lines take 17 rows, and of two lines 14.
-  height = if rows >= 17 { 3 } else if rows >= 14 { 2 } else { 1 }
+  // Three charts of three lines take 17 rows, and of two lines 14. A trigger takes one more.
+  for_charts = rows - Int(has_trigger)
+  height = if for_charts >= 17 { 3 } else if for_charts >= 14 { 2 } else { 1 }
+  time = scope.capture?.time()
   for columns in 0..=100 {
     shown = frame(scope, 3, columns, rows).trim_prefix(go_home).trim_suffix(erase_below)
     lines = shown.split_text(erase_line_end + "\r\n")
@@ -91,9 +103,10 @@ test "on a screen of any size, each line has its own numbers, whole, and all of 
     room = columns - 1
     var expected =
       scope.channels.flat_map(channel => lines_for(channel, ticks, width, height, room))
+    if time is some(tick) and tick >= left_end(ticks, width) { expected.push("^") }
     expected.push(time_axis(ticks, width, room))
     expected.truncate(max(rows - 1, 0))
-    expected.push("q quits")
+    expected.push(time.map(tick => fitting(["triggered at {tick}ms"], room)) else "q quits")
     expect lines.map(line => numbers_in(line)) == expected.map(line => numbers_in(line))
   }
 }

@@ -667,6 +667,52 @@ test "a live run ends with the same summary as any other" with scenarios {
   })
 }
 
+test "a live run waits for its trigger, shows it, and stops with the same summary as any other"
+    with scenarios {
+  with_tool(() => {
+    write_file("list", gripper)
+    arguments = "plot list --trigger gripper=1 --width 20 --height 30"
+    summary = run_command(arguments).stdout
+    process = start_command("{arguments} --live", has_terminal: true)
+    _ = tasks.sleep(900ms)
+    expect screen(process).contains("┘\n0s                  1s\nwaiting  q quits")
+
+    // The chart is as high as the screen allows, and still leaves room for the mark and the axis.
+    _ = tasks.sleep(325ms)
+    expect screen(process)
+      .contains("┘\n                 ^\n200ms             1.2s\ntriggered at 1.01s  q quits")
+    expect process.wait_for_exit(400ms) == 0
+    expect process.terminal_output().replace("\r\n", "\n").ends_with(summary)
+  })
+}
+
+test "q ends a live run with the summary so far, and with 1 if its trigger hasn't fired"
+    with scenarios {
+  (wait, exit_code, ending) = each(
+    (525ms, 1, "No trigger. Samples of gripper: 0 met it, 50 didn't, 0 missed."),
+    (1225ms, 0, "gripper = 1 at 1.01s"),
+  )
+  with_tool(() => {
+    write_file("list", gripper)
+    process = start_command("plot list --trigger gripper=1 --live", has_terminal: true)
+    _ = tasks.sleep(wait)
+    process.type_text("q")
+    expect process.wait_for_exit(100ms) == exit_code
+    expect after_the_screen(process).trim().ends_with(ending)
+  })
+}
+
+test "a live run waits for its trigger for more than a minute" with scenarios {
+  with_tool(() => {
+    write_file("list", "a 0x8000 u8 1")
+    process =
+      start_command("plot list --trigger a=1 --width 1 --height 1 --live", has_terminal: true)
+    _ = tasks.sleep(61_025ms)
+    process.type_text("q")
+    expect process.wait_for_exit(1s) == 1 and after_the_screen(process).contains("In 61000 ticks")
+  })
+}
+
 test "live charts are cut to fit a small terminal" with scenarios {
   with_tool(() => {
     process = start_command("plot arm --live", has_terminal: true)

@@ -103,7 +103,7 @@ pub fn charts(scope: Scope, height: Height, columns: Size? = none) -> List<Line>
   lines
 }
 
-fn time_text(tick: Tick) -> Text { "{Duration.from_ms(tick)}" }
+pub fn time_text(tick: Tick) -> Text { "{Duration.from_ms(tick)}" }
 
 fn title_of(channel: Channel, now: Tick) -> Line {
   (variable, tally) = (channel.variable, channel.tally)
