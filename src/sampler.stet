@@ -32,6 +32,9 @@ pub type Sampler {
   claim every read in @planned { read.is_for(@variables) }
   claim @transcript.ends_with(@fetched, @fetched_at)
   claim every tick in @transcript.ticks { tick < @now }
+  claim every earlier, tick in @fetched_at {
+    tick <= @now and every later in earlier..@fetched_at.size { tick <= @fetched_at[later] }
+  }
   // The words that are held, and those still to be sent, are those of the reads that have started.
   claim @transcript.words[@transcript.words.size - @fetched.size..] + @schedule.unsent(@planned)
     == words_of_all(@planned, @started.items())
@@ -95,6 +98,14 @@ pub fn Sampler.tick(edit self, edit readings: List<Reading>) {
     readings[at].is_true(@variables, @transcript) and readings[at].tick < @now
   }
 
+  // No reading is dated before the tick that was promised for it, and that never goes back.
+  claim every at in old readings.size..readings.size {
+    readings[at].tick >= (old self).earliest_to_come()
+  }
+
+  claim @earliest_to_come() >= (old self).earliest_to_come()
+
+  spec earliest = @earliest_to_come()
   @packet.clear()
   @schedule.fill(@now, @planned, edit @packet, edit @started)
   DebugPort.transfer(@packet.bursts, edit @fetched)
@@ -120,6 +131,8 @@ pub fn Sampler.tick(edit self, edit readings: List<Reading>) {
     invariant every at in old readings.size..readings.size {
       readings[at].is_true(@variables, @transcript) and readings[at].tick <= @now
     }
+
+    invariant every at in old readings.size..readings.size { readings[at].tick >= earliest }
 
     read = @planned[index]
     end = delivered + read.words.size

@@ -63,6 +63,23 @@ pub type Scope {
       and channel.has_recorded(@sampler.given, index)
       and channel.is_current(@axis, @sampler.now)
   }
+  // A trigger has been told of every reading.
+  claim if @capture is some(capture) {
+    capture.is_current(@sampler.variables, @sampler.given, @sampler.earliest_to_come())
+  }
+
+// What's given for the trigger's time is what the sampler read in that time's own period.
+pub proof fn findings_are_right(scope: Scope, index: Size) {
+  require index < scope.channels.size
+
+  spec rate = scope.channels[index].variable.rate
+  claim if scope.capture is some(capture) and capture.time() is some(time) {
+    if capture.finding(index, scope.now()) returns found {
+      found is some(finding)
+        and finding.is_right(scope.sampler.given, index, rate, time, scope.now())
+    }
+  }
+}
 
 spec fn Channel.has_recorded(self, readings: [Reading], index: Int) -> Bool {
   @readings == readings.filter(reading => reading.index == index)
@@ -110,6 +127,10 @@ pub fn Scope.run_until(edit self, end: Tick) {
         and channel.is_current(@axis, @sampler.now)
     }
 
+    invariant if @capture is some(capture) {
+      capture.is_current(@sampler.variables, @sampler.given, @sampler.earliest_to_come())
+    }
+
     spec earlier = @sampler.given
     earliest = @sampler.earliest_to_come()
     readings.clear()
@@ -120,6 +141,10 @@ pub fn Scope.run_until(edit self, end: Tick) {
         channel.variable == @sampler.variables[index]
           and channel.has_recorded(earlier + readings[..done], index)
           and channel.is_current(@axis, @sampler.now)
+      }
+
+      invariant if @capture is some(capture) {
+        capture.is_current(@sampler.variables, earlier + readings[..done], earliest)
       }
 
       @channels[reading.index].record(reading)

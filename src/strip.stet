@@ -50,6 +50,14 @@ pub fn Axis.ends(self, now: Tick) -> (Tick, Tick) {
 // Returns the column of the chart that holds a tick that has passed, or none if it has scrolled
 // off.
 pub fn Axis.place_of(self, tick: Tick, now: Tick) -> Size? {
+  // It has a place just if it's no earlier than the time at the chart's left end.
+  claim if @ends(now) returns (from, _) { (result is not none) == (tick >= from) }
+  claim if result is some(offset) {
+    (@leftmost(now) + offset) * @window <= tick * @columns < (@leftmost(now) + offset + 1) * @window
+  }
+
+  claim if result is some(offset) and tick < now { offset < @columns }
+
   Size.of(@column_at(tick) - @columns_shown(now).0)
 }
 
