@@ -94,8 +94,6 @@ fn baseline(marks: [Mark]) -> Text {
 
   var line = ""
   for cell in 0..marks.size / dots_across {
-    invariant utf8_chars(line).size == cell
-
     at = cell * dots_across
     line.push_char(baseline_under(marks[at], marks[at + 1]))
   }

@@ -148,6 +148,8 @@ pub fn Strip.add(edit self, period: Size, mark: Mark) {
   (misses, run) = (@misses_before(period), @run_of(period, period, mark))
   proof columns_rise(@axis, @rate, @next_period - 1, @next_period)
   proof columns_rise(@axis, @rate, @next_period, period)
+
+  // The new period adds its mark to its own columns, and changes no others.
   proof one_more_period(@axis, @rate, missed_until(@periods, period), mark)
   if misses is some(missed) { push(edit @runs, missed, @axis.columns) }
   push(edit @runs, run, @axis.columns)

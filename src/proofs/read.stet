@@ -16,6 +16,7 @@ proof fn longest_is_best(words: [Word], room: Int, setup: Size, longest: Int) {
 
   // A later one has a first part that doesn't fit.
   prove every cut in longest + 1..=words.size { price(words[..cut], setup) > room } by {
+    // It begins with the shortest part that doesn't fit, and costs no less than that.
     start_costs_no_more(words[..cut], setup, longest + 1)
   }
 }
