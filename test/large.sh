@@ -31,3 +31,15 @@ done
 # On a port that the fast variables fill, `plan` names all the others, here with CR line ends.
 sed "s/$/ 4096/" everything | cat fast - | tr '\n' '\r' | "$PROGRAM" plan - --words 6 > out
 test "$(tail -n 1 out | grep '^Too long' | tr ' ' '\n' | grep -cE '^v[0-9]+$')" = 16384
+
+# A trigger gives a value for every word of memory, though its condition has flickered until then.
+echo 'current 0x2004 i16 1000' | cat - everything > triggered
+"$PROGRAM" plot triggered --words 1000 --trigger 'current>100' --hold 200 --width 8 --height 1 > out
+test "$(grep -cE '^v[0-9]+ = [0-9]+ at [0-9.]+m?s$' out)" = 16384
+
+# With the longest hold, it's still counting after an hour.
+code=0
+echo 'uptime 0x4004 u64 100 0x4000' |
+  "$PROGRAM" plot - --for 1h --trigger 'uptime>0' --hold 9223372036854775807 > out || code=$?
+test "$code" = 1
+grep -qF "No trigger. Samples of uptime: 359999 met it, 1 didn't, 0 missed." out

@@ -27,6 +27,12 @@ expect_exit 0 "$PROGRAM" plot everything
 expect_text out 'angle[0] = '
 expect_text out 'of the 36000 words that it allows'
 
+expect_exit 0 "$PROGRAM" plot everything --trigger 'angle[0] < -12.5'
+expect_text out 'Triggered at '
+
+expect_exit 1 "$PROGRAM" plot everything --trigger 'gripper>1' --for 1s
+expect_text out 'No trigger.'
+
 expect_exit 2 "$PROGRAM" plot everything --live
 expect_text err 'needs a terminal'
 
@@ -40,7 +46,8 @@ expect_text out usage
 to_full_disk() { "$@" > /dev/full; }
 to_closed_stream() { "$@" >&-; }
 
-for command in map 'plan everything' 'plot everything' --help 'plot --help'; do
+for command in map 'plan everything' 'plot everything' --help 'plot --help' \
+  'plot everything --trigger gripper=2 --for 1s'; do
   expect_exit 3 to_closed_stream "$PROGRAM" $command
   expect_text err 'scope: the output is incomplete'
 

@@ -26,3 +26,5 @@ expect_on_terminal 2 "$needs_keys" 'echo | "$PROGRAM" plot list --live'
 
 expect_on_terminal 0 'achieved Hz' 'cat list | "$PROGRAM" plot - --live --for 100ms'
 expect_on_terminal 0 'achieved Hz' '"$PROGRAM" plot - --live --for 100ms < list'
+
+expect_on_terminal 0 'triggered at ' '"$PROGRAM" plot - --live --trigger "current<-1000" < list'
