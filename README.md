@@ -45,6 +45,51 @@ With `--live`, the charts are cut to fit the terminal, but each number is shown 
 scale that doesn't fit beside its chart goes after the title. `--live` needs a terminal for its keys
 too, so its input can be redirected only to give it the watch list, with `-`.
 
+## Triggers
+With `--trigger`, `plot` waits for an event, and shows what every variable was doing then:
+
+```
+$ printf 'current 0x2004 i16 1000\nbase 0x1004 f64 50 0x1000\n' |
+  tmp/scope plot - --trigger 'current>4400' --hold 3 --window 200ms --after 50ms --height 2
+current = 3981  (1000 of 1000 Hz)
+│                                  ⣀⣀⣀⡠⠤⠤⠤⠔⠔⠒⠒⠒⠓⠋⠉⠉⠉⠉⠉⠉⠉⠉⠉⠉⠊⠙⠓⠒⠒⠂│ 4780
+│⣀⣀⣀⣀⣀⣀⣀⣀⣀⣀⣀⣀⣀⣀⣀⣀⣀⣀⣀⣀⣀⣀⣀⣠⡠⠤⠤⠤⠤⠒⠒⠊⠉⠉⠈                             │ -119
+└────────────────────────────────────────────────────────────────┘
+base = -35.8065  (50 of 50 Hz)
+│                                                   ⢀⣀⣀⣀⣀⣀⡸⠉⠉⠉⠉⠉⠉│ -35.8065
+│⣀⣀⣀⣀⣀⣀⣀⣀⣀⣀⣀⣀⣀⣀⣀⣀⣀⣀⣀⣀⣀⣀⣀⣀⣀⣀⣀⣀⣀⣀⣀⣀⣀⣀⣀⣀⣀⣀⡠⠤⠤⠤⠤⠤⠤⠒⠒⠒⠒⠒⠒⠊            │ -45.0001
+└────────────────────────────────────────────────────────────────┘
+                                                ^
+1.44s                                                       1.638s
+…
+Triggered at 1.588s. current was 4373 at 1.587s, with 0 missed between.
+current = 4623 at 1.588s
+base = -42.2097 at 1.58s
+```
+
+**The condition** is a name that's in the list once, one of `>`, `>=`, `<`, `<=`, `=` and `!=`, and
+a decimal level such as `-12.5`, with or without spaces. The last sign counts, so `arm->speed>5`
+works. An integer is compared exactly. A float is compared unrounded, with the level as the nearest
+value of its type. A NaN meets no condition.
+
+**It fires once,** and only kept samples count. One that doesn't meet the condition arms it, so a
+condition that's met from the start doesn't fire it. Then it fires when `--hold` periods in a row (1
+by default) each have a sample that meets it. A missed period starts that count again, but doesn't
+disarm it. The trigger's time is that of the first sample in the row.
+
+**The run ends** `--after` the trigger's time, or with the tick in which it fires, if that's later.
+It never lasts longer than `--for`. With a trigger, the defaults are `--for 60s` (with `--live`,
+until q), `--window 1s`, and half the window for `--after`, rounded up to a millisecond.
+
+**The summary** has a `^` under the trigger's time, unless that has scrolled off. It gives the last
+earlier sample that didn't meet the condition, and the periods that were missed between the two.
+Then each variable has its sample from its own period that holds the trigger's time, which may be
+dated before or after it. That's `missed` if the period ended without one, and `not yet` if it's
+still open. If the trigger never fired, the summary counts the samples that met the condition, those
+that didn't and the misses.
+
+With `--live`, the screen has the `^` too, and its last line says `waiting`, and then when it fired.
+
 ## Watch lists
 A watch list is a file, or `-` for standard input, with a line for each variable:
 
@@ -74,8 +119,9 @@ No room is kept for variables at 500 Hz or less. So on a narrow port, a read tha
 ticks can cost one of those a sample too. `plan` warns of that for those at 500 Hz, but not for
 slower ones.
 
-`scope` exits with 0 even if samples were missed, with 2 for a bad option or watch list or for a
-terminal that's missing or fails, and with 3 if its output couldn't be written.
+`scope` exits with 0 even if samples were missed, with 1 if a trigger never fired, with 2 for a bad
+option or watch list or for a terminal that's missing or fails, and with 3 if its output couldn't be
+written.
 
 ## The warnings of `plan`
 - **That's too many:** the reads need more words than the port has. Lower some rates, starting with
@@ -120,11 +166,20 @@ Proved, for calls that return:
   its own periods. Telling which values are finite, and drawing the trace, are only tested.
 - **The time axis** starts at the first tick that hasn't scrolled off the chart. Every miss whose
   period starts between its two times is marked in a column.
+- **A trigger** fires at the first place where its variable's kept samples call for it, and nowhere
+  else. It finds the last earlier sample that didn't meet the condition, and the misses between.
+  Until it fires, it counts every sample as one that met the condition or didn't. Reading the
+  condition, finding its variable and comparing a value with its level are only tested.
+- **Each value for the trigger's time** is a kept sample of that variable, from its own period that
+  holds that time. There's none only if no sample was kept in that period, and then it's missed just
+  if the period has ended.
+- **The trigger's column** is the one that holds its time, and there is none just if that's before
+  the time axis starts. Putting the `^` under that column is only tested.
 - **A line of the live screen** is never cut inside a piece that's marked as whole, and has every
   piece up to the first that doesn't fit. That each number is marked so is only tested.
 
 The proofs stop short of the printed text. Putting each count, rate and chart beside the right name
-is only tested, and so is printing the warnings and the axis's times.
+is only tested, and so is printing the warnings, the axis's times and the trigger's lines.
 
 Checked as it runs, where a failure would stop the program:
 - Each planned read has all of its variables' words, between two looks at their counter.
@@ -135,6 +190,8 @@ Only tested, on generated watch lists and ports:
 - Every value that's kept was whole, and was in memory in the tick that it's dated by.
 - The printed table, titles, scales, gaps and time axis are what a plain model makes of the
   readings.
+- A triggered run ends when it should, and prints a plain run's summary for that length, with what a
+  plain model of the trigger adds. It stores at most four samples of each variable when it ends.
 - Merging never needs more words than reading each variable alone.
 - If no value is discarded, and the port has room for every read with the longest to spare, no
   sample is missed. However slow the port is, every variable keeps getting its turn.
@@ -153,4 +210,4 @@ one list, on 0 to 100 columns and 0 to 30 rows. Each line has to show its own nu
 all of them that fit.
 
 An hour of examples/arm.watch takes about 2 seconds and 2 MB. Memory grows with the number of
-variables and the width of the charts, and not with the length of the run.
+variables and the width of the charts, and not with the length of the run or a trigger's hold.
