@@ -1,7 +1,10 @@
 # Notes
 
 ## Open questions
-None.
+- Where should a notch of `--grid` go if its character has a gap or a `!`? The ticket doesn't say.
+  For now that chart goes without it, since it would hide a miss (rules 4 and 11), or the only sign
+  of a value that isn't finite. So a chart that's all gaps has no notches. A line of their own would
+  show them all, but would make each chart a line higher.
 
 ## Rules that must always hold
 1. The controller is never paused or written to. It does just what it would do unwatched.
@@ -23,6 +26,7 @@ None.
 13. Each value that's given for the trigger's time is from that time's own period, however the read
     was split, delayed or made again.
 14. A trigger changes nothing that's read, and memory doesn't grow with the wait or the hold.
+15. A notch is never under the wrong time, however far the chart has scrolled.
 
 ## Other rules
 - An update counter is a 32-bit word that the controller adds 1 to before an update and again after
@@ -86,3 +90,5 @@ None.
   when it fires. On a screen that's too low for them, it's cut off like the time axis.
 - If q ends a run before its trigger has fired, the exit code is 1. If the summary can't be written,
   it's 3, fired or not.
+- A notch takes the place of a `─` or a `·`, but never of a gap or a `!`, and isn't moved aside.
+- The live screen has notches only for times that have passed, as if the run ended with that frame.
