@@ -61,6 +61,12 @@ pub fn Axis.place_of(self, tick: Tick, now: Tick) -> Size? {
   Size.of(@column_at(tick) - @columns_shown(now).0)
 }
 
+// Returns the ticks from..to that a column of the chart holds. A narrow one may hold none.
+pub fn Axis.ticks_at(self, offset: Size, now: Tick) -> (Int, Int) {
+  column = @columns_shown(now).0 + offset
+  ((column * @window).ceil_div(@columns), ((column + 1) * @window).ceil_div(@columns))
+}
+
 pub data Levels { low: Level, high: Level, last: Level } where low <= last <= high
 
 // What's known of a column. A value that's not finite is neither one of its levels nor a miss.
