@@ -11,9 +11,10 @@ const dot_bits: [[u8; dots_down]; dots_across] = [[1, 2, 4, 64], [8, 16, 32, 128
 
 pub type Height = Int where 1 <= it <= 1000, "has to be from 1 to 1000"
 
-// Returns `height` lines of trace, with the scale on their right, and then the baseline.
-pub fn draw(marks: [Mark], kind: Kind, height: Height) -> List<Line> {
-  require marks.size % dots_across == 0
+// Returns `height` lines of trace, with the scale on their right, and then the baseline. Each
+// column has a mark, and a flag for whether it asks for a notch.
+pub fn draw(marks: [Mark], notches: [Bool], kind: Kind, height: Height) -> List<Line> {
+  require marks.size % dots_across == 0 and notches.size == marks.size
 
   width = marks.size / dots_across
   var cells = List.filled(height, List.filled(width, u8(0))), labels = List<Text>()
@@ -29,7 +30,7 @@ pub fn draw(marks: [Mark], kind: Kind, height: Height) -> List<Line> {
     lines.push(Line { pieces: [:cuttable("│{braille(cells[row])}│"), :whole(labels[row])] })
   }
 
-  lines.push(Line { pieces: [:cuttable("└{baseline(marks)}┘")] })
+  lines.push(Line { pieces: [:cuttable("└{baseline(marks, notches)}┘")] })
   lines
 }
 
@@ -86,7 +87,7 @@ fn braille(cells: [u8]) -> Text {
   line
 }
 
-fn baseline(marks: [Mark]) -> Text {
+fn baseline(marks: [Mark], notches: [Bool]) -> Text {
   claim utf8_chars(result).size == marks.size / 2
   claim every cell, char in utf8_chars(result) {
     (char == ' ') == (marks[2 * cell].has_miss or marks[2 * cell + 1].has_miss)
@@ -95,18 +96,19 @@ fn baseline(marks: [Mark]) -> Text {
   var line = ""
   for cell in 0..marks.size / dots_across {
     at = cell * dots_across
-    line.push_char(baseline_under(marks[at], marks[at + 1]))
+    line.push_char(baseline_under(marks[at], marks[at + 1], notches[at] or notches[at + 1]))
   }
 
   line
 }
 
-fn baseline_under(left: Mark, right: Mark) -> Char {
+fn baseline_under(left: Mark, right: Mark, is_notched: Bool) -> Char {
   // The baseline has a gap wherever a sample was missed, and nowhere else.
   claim (result == ' ') == (left.has_miss or right.has_miss)
 
   both = left.followed_by(right)
   if both.has_miss { return ' ' }
   if both.has_non_finite { return '!' }
+  if is_notched { return '┴' }
   if both.levels is none { '·' } else { '─' }
 }

@@ -3,7 +3,7 @@ const miss = Mark { has_miss: true }
 fn at(level: Level) -> Mark { Mark.of_level(level) }
 
 fn drawn(marks: [Mark], kind: Kind, height: Height) -> List<Text> {
-  draw(marks, kind, height).map(line => line.text())
+  draw(marks, List.filled(marks.size, false), kind, height).map(line => line.text())
 }
 
 test "a ramp runs from corner to corner" {
@@ -24,6 +24,15 @@ test "a flat line is in the middle" {
 test "columns with no level are told apart on the baseline" {
   odd = Mark { has_non_finite: true }
   expect drawn([miss, miss, odd, odd, Mark {}, Mark {}], :f32, 1) == ["│   │", "└ !·┘"]
+}
+
+test "either of a character's columns gives it a notch, which never hides a gap or a !" {
+  odd = Mark { has_non_finite: true }
+  marks = [at(1), at(1), at(1), miss, odd, at(1), Mark {}, Mark {}]
+  pair = each([true, false], [false, true], [true, true])
+  notches = List.filled_by(marks.size, column => pair[column % 2])
+  lines = draw(marks, notches, :u8, 1).map(line => line.text())
+  expect lines == [drawn(marks, :u8, 1)[0], "└┴ !┴┘"]
 }
 
 test "a column has dots just if it has a value" (pairs: List<(Mark, Mark)>) {

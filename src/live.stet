@@ -65,7 +65,7 @@ fn frame(scope: Scope, height: Height, columns: Int, rows: Int) -> Text {
 
   // The last column is left empty, since erasing from there would take its character too.
   room = max(columns - 1, 0)
-  var lines = report.charts(scope, fitting.clamp(1, height), room)
+  var lines = report.charts(scope, fitting.clamp(1, height), none, room)
   status = if lines.size < rows {
     "q quits"
   } else {

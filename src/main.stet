@@ -7,6 +7,7 @@ import ./capture { Request }
 import ./chart { Height }
 import ./condition
 import ./debug_port { Allowance, DebugPort, Link }
+import ./grid { Step }
 import ./live
 import ./plan
 import ./probe { Probe }
@@ -42,6 +43,7 @@ data Plot {
   window: Length?,     // how much of the end to chart: all, or 3s with --live, 1s with --trigger
   width: Width = 64,   // how many characters wide each chart is
   height: Height = 4,  // how many lines high
+  grid: Length?,       // notch the line under each chart at the multiples of this time
   trigger: Text?,      // wait until a variable comes to meet a condition, such as 'current>4400'
   hold: Hold?,         // for how many of its periods in a row it has to meet it (1 by default)
   after: Length?,      // how long to go on after the trigger: half the window by default
@@ -113,6 +115,7 @@ type Outcome { output: Text, exit_code: u8 = 0 }
 fn watch(variables: [Variable], link: Link, plot: Plot) -> Outcome {
   (length, window) = plot.times()
   axis = Axis { window: ticks_in(window), columns: plot.width * chart.dots_across }
+  step = plot.grid.map(time => Step(ticks_in(time)))
   var scope = Scope.new(variables, link, axis, plot.request(variables, axis.window))
   with DebugPort = Probe.new(link, plot.seed) {
     if plot.live {
@@ -123,7 +126,10 @@ fn watch(variables: [Variable], link: Link, plot: Plot) -> Outcome {
   }
 
   never_fired = scope.capture is some(capture) and capture.time() is none
-  Outcome { output: report.summary(scope, plot.height), exit_code: if never_fired { 1 } else { 0 } }
+  Outcome {
+    output: report.summary(scope, plot.height, step),
+    exit_code: if never_fired { 1 } else { 0 },
+  }
 }
 
 fn watch_live(edit scope: Scope, end: Tick, height: Height) {

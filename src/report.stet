@@ -3,6 +3,7 @@ import unicode
 import ./capture { Capture, Finding }
 import ./chart { Height }
 import ./debug_port { Link }
+import ./grid { Grid, Step }
 import ./line { Line, Piece }
 import ./memory { Word, address_text, word_bytes }
 import ./plan
@@ -75,12 +76,14 @@ fn bursts_text(words: [Word]) -> Text {
 
 // Returns each variable's title and chart, any mark for the trigger's time, and then the time axis
 // that they share. A scale that doesn't fit beside its chart in `columns` is added to the title.
-pub fn charts(scope: Scope, height: Height, columns: Size? = none) -> List<Line> {
+pub fn charts(scope: Scope, height: Height, step: Step?, columns: Size? = none) -> List<Line> {
   now = scope.now()
+  notches =
+    grid_for(scope, step)?.notches(scope.axis, now) else List.filled(scope.axis.columns, false)
   var lines = List<Line>()
   for channel in scope.channels {
     (marks, kind) = (channel.strip.columns(now), channel.variable.kind)
-    drawn = chart.draw(marks, kind, height)
+    drawn = chart.draw(marks, notches, kind, height)
     var title = title_of(channel, now)
     is_cut = columns is some(room) and not drawn.all(line => line.fits_in(room))
     if is_cut and chart.scale_text(marks, kind) is some(scale) {
@@ -103,6 +106,11 @@ pub fn charts(scope: Scope, height: Height, columns: Size? = none) -> List<Line>
   lines
 }
 
+// Times are counted from the trigger's once it has fired, and until then from the start.
+fn grid_for(scope: Scope, step: Step?) -> Grid? {
+  Grid { step: try step, origin: scope.capture?.time() else 0 }
+}
+
 pub fn time_text(tick: Tick) -> Text { "{Duration.from_ms(tick)}" }
 
 fn title_of(channel: Channel, now: Tick) -> Line {
@@ -121,9 +129,14 @@ fn achieved_text(tally: Tally, now: Tick) -> Text {
 }
 
 // All that there is to say when the watching has ended.
-pub fn summary(scope: Scope, height: Height) -> Text {
-  lines = charts(scope, height).map(line => line.text())
-  var text = "{lines.join("\n")}\n{legend}\n\n{rates_table(scope)}"
+pub fn summary(scope: Scope, height: Height, step: Step? = none) -> Text {
+  lines = charts(scope, height, step).map(line => line.text())
+  var text = "{lines.join("\n")}\n{legend}\n"
+  if grid_for(scope, step) is some(grid) {
+    text.add("┴ every {time_text(grid.step)}, counted from {time_text(grid.origin)}\n")
+  }
+
+  text.add("\n{rates_table(scope)}")
   if scope.capture is some(capture) { text.add("\n{trigger_text(scope, capture)}") }
   text
 }

@@ -70,6 +70,18 @@ fn baseline_for(columns: [List<Period>]) -> Text {
   "└{cells.join("")}┘"
 }
 
+// Puts a notch on a baseline for each multiple of the step in from..now, unless there's a gap.
+fn notched(baseline: Str, step: Int, from: Int, now: Int, axis: Axis) -> Text {
+  leftmost = max((now * axis.columns).ceil_div(axis.window) - axis.columns, 0)
+  var chars = baseline.char_list()
+  for tick in from..now {
+    at = 1 + (tick * axis.columns / axis.window - leftmost) / 2
+    if tick % step == 0 and chars[at] != ' ' { chars[at] = '┴' }
+  }
+
+  chars.map(char => "{char}").join("")
+}
+
 // Whether each column has a dot, in a trace that's one line high.
 fn dotted_columns(line: Str, width: Size) -> List<Bool> {
   cells =
@@ -85,6 +97,7 @@ test "each variable's row, title, scale and gaps are those of its own readings" 
   now: Ticks,
   window: Ticks,
   width: Width,
+  step: Ticks,
 ) {
   variables = List.filled_by(picks.size, index => picks[index].variable("v{index}"))
   (link, axis) = (crowds.link_for(payload, setup), Axis { window, columns: 2 * width })
@@ -110,6 +123,16 @@ test "each variable's row, title, scale and gaps are those of its own readings" 
   while from * axis.columns / window < leftmost { from += 1 }
   expect lines[3 * variables.size].words().list().join(" ")
     == "{Duration.from_ms(from)} {Duration.from_ms(max(now, window))}"
+
+  // A grid adds its notches and its line, and changes nothing else.
+  var with_grid = lines.map(line => if line.starts_with("└") {
+    notched(line, step, from, now, axis)
+  } else {
+    Text(line)
+  })
+
+  with_grid.insert(3 * variables.size + 2, "┴ every {Duration.from_ms(step)}, counted from 0s")
+  expect summary(scope, 1, step) == "{with_grid.join("\n")}\n"
 
   for index, variable in variables {
     own = readings.filter(reading => reading.index == index)
