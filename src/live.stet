@@ -4,6 +4,7 @@ import tasks
 import terminal
 import unix
 import ./chart { Height }
+import ./grid { Step }
 import ./line { Line, Piece }
 import ./rate { Tick, ticks_per_second }
 import ./report
@@ -17,10 +18,10 @@ const erase_below = "\u{1b}[J"
 
 // Watches until the tick `end`, or until a trigger ends the run or the user quits. Returns the
 // signal that stopped it, if any. Fails if the terminal does.
-pub fn show(edit scope: Scope, end: Tick, height: Height) -> unix.SignalKind? {
+pub fn show(edit scope: Scope, end: Tick, height: Height, step: Step?) -> unix.SignalKind? {
   (_, signal) = terminal.full_screen(1s, screen => {
     (screen_failure, keys_failure) =
-      tasks.race(() => animate(edit scope, end, height, screen), wait_for_quit)
+      tasks.race(() => animate(edit scope, end, height, step, screen), wait_for_quit)
     if (screen_failure else keys_failure) is some(reason) { fail reason }
   })
 
@@ -40,14 +41,20 @@ fn wait_for_quit() -> FsError? {
 }
 
 // Returns the reason, if it stopped because the terminal failed.
-fn animate(edit scope: Scope, end: Tick, height: Height, screen: terminal.Screen) -> FsError? {
+fn animate(
+  edit scope: Scope,
+  end: Tick,
+  height: Height,
+  step: Step?,
+  screen: terminal.Screen,
+) -> FsError? {
   start = Clock.monotonic()
   while scope.now() < end and not scope.has_stopped() and tasks.sleep(frame_time) is :woke {
     // If it falls behind, it catches up a second at a time, so that keys still work.
     due = min((Clock.monotonic() - start).ms(), scope.now() + ticks_per_second)
     scope.run_until(min(due, end))
     (columns, rows) = screen.size()
-    Stdout.write(frame(scope, height, columns, rows))
+    Stdout.write(frame(scope, height, step, columns, rows))
 
     // A terminal that's busy has lost nothing, and is only behind.
     if Stdout.flush() is :failed(reason) and reason is not :busy { return reason }
@@ -57,7 +64,7 @@ fn animate(edit scope: Scope, end: Tick, height: Height, screen: terminal.Screen
 }
 
 // Returns the text that redraws the screen. Charts are made lower to fit, and then cut off.
-fn frame(scope: Scope, height: Height, columns: Int, rows: Int) -> Text {
+fn frame(scope: Scope, height: Height, step: Step?, columns: Int, rows: Int) -> Text {
   // A chart also has a title and a baseline, and the screen has the time axis and a status line.
   // A trigger's mark has its line from the start, so that the charts don't jump when it fires.
   shared_lines = if scope.capture is none { 2 } else { 3 }
@@ -65,7 +72,7 @@ fn frame(scope: Scope, height: Height, columns: Int, rows: Int) -> Text {
 
   // The last column is left empty, since erasing from there would take its character too.
   room = max(columns - 1, 0)
-  var lines = report.charts(scope, fitting.clamp(1, height), none, room)
+  var lines = report.charts(scope, fitting.clamp(1, height), step, room)
   status = if lines.size < rows {
     "q quits"
   } else {

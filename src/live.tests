@@ -80,6 +80,7 @@ test "on a screen of any size, each line has its own numbers, whole, and all of 
   width: ChartWidth,
   rows: Rows,
   has_trigger: Bool,
+  step: Ticks?,
 ) {
   link = Link { allowance: 12, setup: 2 }
   axis = Axis { window, columns: width * chart.dots_across }
@@ -94,7 +95,7 @@ test "on a screen of any size, each line has its own numbers, whole, and all of 
   height = if for_charts >= 17 { 3 } else if for_charts >= 14 { 2 } else { 1 }
   time = scope.capture?.time()
   for columns in 0..=100 {
-    shown = frame(scope, 3, columns, rows).trim_prefix(go_home).trim_suffix(erase_below)
+    shown = frame(scope, 3, step, columns, rows).trim_prefix(go_home).trim_suffix(erase_below)
     lines = shown.split_text(erase_line_end + "\r\n")
 
     // A line that wrapped would break a number in two.

@@ -119,7 +119,7 @@ fn watch(variables: [Variable], link: Link, plot: Plot) -> Outcome {
   var scope = Scope.new(variables, link, axis, plot.request(variables, axis.window))
   with DebugPort = Probe.new(link, plot.seed) {
     if plot.live {
-      watch_live(edit scope, ticks_in(length), plot.height)
+      watch_live(edit scope, ticks_in(length), plot.height, step)
     } else {
       scope.run_until(ticks_in(length))
     }
@@ -132,8 +132,8 @@ fn watch(variables: [Variable], link: Link, plot: Plot) -> Outcome {
   }
 }
 
-fn watch_live(edit scope: Scope, end: Tick, height: Height) {
-  received = live.show(edit scope, end, height) catch e {
+fn watch_live(edit scope: Scope, end: Tick, height: Height, step: Step?) {
+  received = live.show(edit scope, end, height, step) catch e {
     fail match e {
       terminal.NoTerminal(_) => Failure.no_terminal
       // After a list that's read from `-`, the terminal has become the input.

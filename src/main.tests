@@ -891,6 +891,31 @@ test "a live run waits for its trigger, shows it, and stops with the same summar
   })
 }
 
+test "live notches appear as their times pass, move with the chart, and then follow the trigger"
+    with scenarios {
+  with_tool(() => {
+    write_file("list", gripper)
+    arguments = "plot list --trigger gripper=1 --window 800ms --width 16 --height 1 --grid 300ms"
+    summary = run_command(arguments).stdout
+    process = start_command("{arguments} --live", has_terminal: true)
+    _ = tasks.sleep(525ms)
+    expect screen(process).contains("└┴─────┴───······┘\n0s           800ms\nwaiting  q quits")
+
+    _ = tasks.sleep(400ms)
+    expect screen(process).contains("└────┴─────┴─────┘\n100ms        900ms\nwaiting  q quits")
+
+    // These are at 410ms, 710ms and 1.01s.
+    _ = tasks.sleep(200ms)
+    expect screen(process)
+      .contains("└──┴─────┴─────┴─┘\n               ^\n300ms         1.1s\ntriggered at 1.01s")
+    expect not screen(process).contains("counted from")
+
+    expect process.wait_for_exit(1s) == 0
+    expect summary.contains("┴ every 300ms, counted from 1.01s\n")
+    expect process.terminal_output().replace("\r\n", "\n").ends_with(summary)
+  })
+}
+
 test "q ends a live run with the summary so far, and with 1 if its trigger hasn't fired"
     with scenarios {
   (wait, exit_code, ending) = each(
