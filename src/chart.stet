@@ -93,6 +93,17 @@ fn baseline(marks: [Mark], notches: [Bool]) -> Text {
     (char == ' ') == (marks[2 * cell].has_miss or marks[2 * cell + 1].has_miss)
   }
 
+  // It has each notch that was asked for, unless that would hide something, and no others.
+  claim every cell, char in utf8_chars(result) {
+    (char == '┴') == ((notches[2 * cell] or notches[2 * cell + 1]) and char != ' ' and char != '!')
+  }
+
+  // Only a gap hides the sign of a value that isn't finite.
+  claim every cell, char in utf8_chars(result) {
+    (char == '!')
+      == ((marks[2 * cell].has_non_finite or marks[2 * cell + 1].has_non_finite) and char != ' ')
+  }
+
   var line = ""
   for cell in 0..marks.size / dots_across {
     at = cell * dots_across

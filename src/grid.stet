@@ -7,8 +7,15 @@ pub type Step = Tick where it >= 1
 // The times that are a whole number of steps before or after the origin.
 pub data Grid { step: Step, origin: Tick }
 
+pub spec fn Grid.has(self, tick: Int) -> Bool { (tick - @origin) % @step == 0 }
+
 // Returns whether each of the chart's columns holds one of the grid's times that has passed.
 pub fn Grid.notches(self, axis: Axis, now: Tick) -> List<Bool> {
+  claim result.size == axis.columns
+  claim every offset, is_notched in result {
+    is_notched == any tick in 0..now { @has(tick) and axis.holds(offset, tick, now) }
+  }
+
   List.filled_by(axis.columns, offset => {
     (from, to) = axis.ticks_at(offset, now)
     @first_from(from) < min(to, now)
@@ -16,4 +23,17 @@ pub fn Grid.notches(self, axis: Axis, now: Tick) -> List<Bool> {
 }
 
 // Returns the first of the grid's times that's no earlier than this tick.
-fn Grid.first_from(self, tick: Int) -> Int { tick + (@origin - tick).floor_mod(@step) }
+fn Grid.first_from(self, tick: Int) -> Int {
+  claim result >= tick and @has(result)
+  claim every earlier in tick..result { not @has(earlier) }
+
+  tick + (@origin - tick).floor_mod(@step)
+}
+
+// A notch agrees with the time axis and the trigger's mark: a column holds a time just if that
+// hasn't scrolled off, and the mark for it would be there.
+pub proof fn notches_match_the_mark(axis: Axis, now: Tick, tick: Tick, offset: Size) {
+  claim if axis.ends(now) returns (from, _) and axis.place_of(tick, now) returns place {
+    axis.holds(offset, tick, now) == (tick >= from and place == offset)
+  }
+}

@@ -28,6 +28,11 @@ pub spec fn Axis.columns_begun(self, now: Tick) -> Int { (now * @columns).ceil_d
 // The column that's at the chart's left edge.
 pub spec fn Axis.leftmost(self, now: Tick) -> Int { max(@columns_begun(now) - @columns, 0) }
 
+// Whether a tick begins in this column of the chart.
+pub spec fn Axis.holds(self, offset: Int, tick: Int, now: Tick) -> Bool {
+  (@leftmost(now) + offset) * @window <= tick * @columns < (@leftmost(now) + offset + 1) * @window
+}
+
 // Returns the column at the chart's left edge, and the first that hasn't begun.
 fn Axis.columns_shown(self, now: Tick) -> (Int, Int) {
   end = (now * @columns).ceil_div(@window)
@@ -63,6 +68,8 @@ pub fn Axis.place_of(self, tick: Tick, now: Tick) -> Size? {
 
 // Returns the ticks from..to that a column of the chart holds. A narrow one may hold none.
 pub fn Axis.ticks_at(self, offset: Size, now: Tick) -> (Int, Int) {
+  claim every tick: Int { (result.0 <= tick < result.1) == @holds(offset, tick, now) }
+
   column = @columns_shown(now).0 + offset
   ((column * @window).ceil_div(@columns), ((column + 1) * @window).ceil_div(@columns))
 }
