@@ -100,6 +100,30 @@ fn marker_for(ending: Ending, axis: Axis) -> Text? {
   none
 }
 
+// A summary's lines with a grid, which has a notch wherever a ^ for one of its times would be.
+fn with_grid(lines: [Text], ending: Ending, axis: Axis, step: Int) -> List<Text> {
+  origin = ending.time else 0
+  places = List
+    .filled_by(ending.now, tick => tick)
+    .filter(tick => (tick - origin) % step == 0)
+    .filter_map(tick => marker_for(Ending { ..ending, time: tick }, axis)?.find('^'))
+  var changed = List<Text>()
+  for line in lines {
+    var notched = ""
+    for at, char in line.char_list() {
+      is_notched = line.starts_with("└") and places.has(at) and char is '─' | '·'
+      notched.push_char(if is_notched { '┴' } else { char })
+    }
+
+    changed.push(notched)
+    if line == report.legend {
+      changed.push("┴ every {step}ms, counted from {Duration.from_ms(origin)}")
+    }
+  }
+
+  changed
+}
+
 fn request_for(variables: [Variable], index: Size, hold: Hold, after: Tick) -> Request {
   above_zero = condition.parse("v>0") else panic("it's well formed")
   Request { index, threshold: above_zero.threshold(variables[index].kind), hold, after }
@@ -126,6 +150,10 @@ fn check(variables: [Variable], link: Link, axis: Axis, after: Tick, seed: u64) 
       var lines = report.summary(plain, 1).lines().map(line => Text(line))
       if marker_for(ending, axis) is some(marker) { lines.insert(3 * variables.size, marker) }
       expect report.summary(triggered, 1) == "{(lines + [""] + ending.lines).join("\n")}\n"
+
+      step = Tick(1 + seed % 23)
+      gridded = with_grid(lines + [""] + ending.lines, ending, axis, step)
+      expect report.summary(triggered, 1, step) == "{gridded.join("\n")}\n"
 
       // It stores only a few samples of each variable, however long the wait or the hold.
       expect triggered.capture?.histories.all(history => history.samples.size <= 4) == true

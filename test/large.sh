@@ -43,3 +43,9 @@ echo 'uptime 0x4004 u64 100 0x4000' |
   "$PROGRAM" plot - --for 1h --trigger 'uptime>0' --hold 9223372036854775807 > out || code=$?
 test "$code" = 1
 grep -qF "No trigger. Samples of uptime: 359999 met it, 1 didn't, 0 missed." out
+
+# The finest grid notches every character of the widest chart, and every chart of the longest list.
+echo 'step 0x4010 u8 100' | "$PROGRAM" plot - --for 1h --width 10000 --grid 1ms > out
+test "$(grep '^└' out | grep -o '┴' | wc -l)" -eq 10000
+"$PROGRAM" plot everything --words 1000 --for 1s --window 87600h --width 2 --grid 1ms > out
+test "$(grep -cF '└┴·┘' out)" = 16384
