@@ -45,6 +45,27 @@ With `--live`, the charts are cut to fit the terminal, but each number is shown 
 scale that doesn't fit beside its chart goes after the title. `--live` needs a terminal for its keys
 too, so its input can be redirected only to give it the watch list, with `-`.
 
+## A grid
+`--grid` takes the same times as `--for`, and notches the line under each chart at every multiple:
+
+```
+$ echo 'current 0x2004 i16 1000' | tmp/scope plot - --for 1s --width 20 --height 2 --grid 250ms
+current = -67  (1000 of 1000 Hz)
+│⡀     ⣀⣤⠴⠚⠹⣆ ⣀⣤⣀⣀⣀⣀⣀│ 2489
+│⠙⢦⣠⠞⠋⠉⠉    ⠈⠉⠁      │ -3443
+└┴────┴────┴────┴────┘
+0s                  1s
+Under each chart: ─ all kept, a gap if any were missed, ! not finite, · not yet
+┴ every 250ms, counted from 0s
+…
+```
+
+A notch is at the character that holds its time, and several times there make one notch. The times
+are counted from 0s, or once a trigger has fired, both ways from its time. There's no notch for one
+that has scrolled off, nor for the end of the run or later. **A notch never covers a gap or a `!`,**
+so a chart that has those may lack some of its notches. The live screen has the notches too, but not
+the line that gives their step.
+
 ## Triggers
 With `--trigger`, `plot` waits for an event, and shows what every variable was doing then:
 
@@ -175,11 +196,17 @@ Proved, for calls that return:
   if the period has ended.
 - **The trigger's column** is the one that holds its time, and there is none just if that's before
   the time axis starts. Putting the `^` under that column is only tested.
+- **A grid's columns** are just those that hold one of its times, from 0s until before the run's
+  end. Each is the column that a trigger at that time would have, however far the chart has
+  scrolled. The line under a chart is built with a notch at just the characters whose columns it's
+  given, unless they have a gap or a `!`, which a notch never hides. Choosing the step and the time
+  to count from, and handing those columns to each chart, are only tested.
 - **A line of the live screen** is never cut inside a piece that's marked as whole, and has every
   piece up to the first that doesn't fit. That each number is marked so is only tested.
 
 The proofs stop short of the printed text. Putting each count, rate and chart beside the right name
-is only tested, and so is printing the warnings, the axis's times and the trigger's lines.
+is only tested, and so is printing the warnings, the axis's times, the grid's line and the trigger's
+lines.
 
 Checked as it runs, where a failure would stop the program:
 - Each planned read has all of its variables' words, between two looks at their counter.
@@ -192,6 +219,8 @@ Only tested, on generated watch lists and ports:
   readings.
 - A triggered run ends when it should, and prints a plain run's summary for that length, with what a
   plain model of the trigger adds. It stores at most four samples of each variable when it ends.
+- With or without a trigger, a grid adds to the summary just the notches and the line that a plain
+  model gives.
 - Merging never needs more words than reading each variable alone.
 - If no value is discarded, and the port has room for every read with the longest to spare, no
   sample is missed. However slow the port is, every variable keeps getting its turn.
