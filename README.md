@@ -165,48 +165,49 @@ it's read in a period. `plot` counts what was really missed.
 ## What's proved, and what's tested
 The port has no operation that writes or halts, and the controller's memory is private to it.
 
-Proved, for calls that return:
-- **The port** is used once in each of the scope's ticks, and never for more than the allowance that
-  the sampler was given. The count of words carried is the true one.
+These rules are proved, though it isn't proved that the program never stops with an error or hangs:
+- **The port** is used once in each tick, and never for more than its allowance. The count of words
+  carried is the true one.
 - **The controller's clock** moves on by exactly one tick, whatever is read in it. That it does the
-  same work as an unwatched twin is only tested.
+  same work as if it weren't watched is only tested.
 - **Each value that's kept** is made of its own variable's words as the port returned them, and is
-  dated by the tick that the first came in. If it has a counter, that was read before and after
-  them, and was even and the same. This holds for reads that are merged, split over ticks or made
-  again. A value is discarded only if the two looks in its own read differ or are odd. That every
-  read is made and yields its values is only tested, and so is turning their bits into numbers.
-- **The counts** of kept and discarded values take in each of a variable's readings once, and no
-  other's. The count of misses is the number of periods that ended without a value.
+  dated by the tick that the first came in. If it has a counter, that was even and the same before
+  and after them. A value is discarded only if its counter was odd or changed during its read. This
+  holds for reads that are merged, split over ticks or made again. Turning the words into numbers is
+  only tested.
+- **The counts** of kept and discarded values count each of a variable's values once, and no other
+  variable's. The count of misses is the number of periods that ended without a value.
 - **The achieved rate** is right to a thousandth of a hertz, rounded down. It equals the wanted rate
   only if none was missed.
-- **The names that are found too long** are just those in the plan's slower reads that no cut would
-  fit between the reads at 500 Hz or more, in the plan's order. That each variable is in one of the
-  plan's reads is only tested.
-- **A chart's column** is marked with a miss just if one of its periods was missed, and the line
-  under the chart is built with a gap just there. A column's lowest and highest values are those of
-  its own periods. Telling which values are finite, and drawing the trace, are only tested.
+- **The variables that `plan` finds too long** are just those whose reads can't be cut in two to fit
+  between the reads at 500 Hz or more. They're in the plan's order.
+- **The line under a chart** has a gap just where a sample was missed. Each column of the chart has
+  the lowest and highest values of its own periods. Telling which values are finite is only tested.
 - **The time axis** starts at the first tick that hasn't scrolled off the chart. Every miss whose
-  period starts between its two times is marked in a column.
+  period starts between its two times has a gap.
 - **A trigger** fires at the first place where its variable's kept samples call for it, and nowhere
   else. It finds the last earlier sample that didn't meet the condition, and the misses between.
-  Until it fires, it counts every sample as one that met the condition or didn't. Reading the
-  condition, finding its variable and comparing a value with its level are only tested.
+  Until it fires, it counts every sample as one that met the condition or didn't. Comparing a value
+  with the level is only tested.
 - **Each value for the trigger's time** is a kept sample of that variable, from its own period that
-  holds that time. There's none only if no sample was kept in that period, and then it's missed just
-  if the period has ended.
-- **The trigger's column** is the one that holds its time, and there is none just if that's before
-  the time axis starts. Putting the `^` under that column is only tested.
-- **A grid's columns** are just those that hold one of its times, from 0s until before the run's
-  end. Each is the column that a trigger at that time would have, however far the chart has
-  scrolled. The line under a chart is built with a notch at just the characters whose columns it's
-  given, unless they have a gap or a `!`, which a notch never hides. Choosing the step and the time
-  to count from, and handing those columns to each chart, are only tested.
-- **A line of the live screen** is never cut inside a piece that's marked as whole, and has every
-  piece up to the first that doesn't fit. That each number is marked so is only tested.
+  holds that time. If that period has none, it's `missed` if the period has ended, and otherwise
+  `not yet`.
+- **The column for the `^`** is the one that holds the trigger's time. There's none just if that
+  time has scrolled off.
+- **A grid's notches** are at just the characters that hold one of its times, from 0s until before
+  the run's end, however far the chart has scrolled. A gap or a `!` always shows instead of a notch.
+  Choosing the step and the time to count from is only tested.
+- **A line of the live screen** has all of its parts up to the first that doesn't fit. If that part
+  is a number, the line ends before it. If it's a chart or a name, it's only tested that the line
+  stops at the screen's edge, with no part of a number after it. Telling which parts are numbers is
+  only tested too.
 
-The proofs stop short of the printed text. Putting each count, rate and chart beside the right name
-is only tested, and so is printing the warnings, the axis's times, the grid's line and the trigger's
-lines.
+These rules all leave out the same three jobs, which are only tested:
+- **Reading what you ask for:** the watch list, the options and the trigger's condition.
+- **Getting the samples:** that every variable is in the plan, that its reads are made, and how many
+  samples it loses. What's proved is that a loss is counted and marked.
+- **Putting the output together:** drawing the traces and scales, handing each chart its gaps and
+  notches, placing the `^`, and printing each number, time and warning in the right place.
 
 Checked as it runs, where a failure would stop the program:
 - Each planned read has all of its variables' words, between two looks at their counter.
