@@ -73,3 +73,85 @@ Watch the six speeds and the six currents at 600 Hz:
 - **A gap hides both notches and `!`.** With `--words 3 --for 1s --width 30 --grid 250ms`,
   `x 0x2004 f32 1000` misses only one sample in ten beside `y 0x1034 f32 100`. Yet the line under it
   is blank, so it has no grid, and no sign of the values that weren't finite.
+
+## 2027-01-07, of b09cb5d
+
+A second review of the same code, which looked where the first didn't. Tried on the built program:
+- 160,000 generated lists, on ports with setups of 0 to 8, looking for variables that get nothing.
+  Where a 1000 Hz variable lost samples, the list was run again with variables moved too far apart
+  to merge.
+- 15,000 generated runs against a separate model of the traces' dots and the scales, fed with the
+  readings from a scratch copy. All agreed. Nor was a discarded value given up on while a later tick
+  of its period had the idle words for its read.
+- `--live` for five minutes, on a terminal that stalled for two, and with 16,384 variables.
+- 8,192 wide values that share a counter, and setups of up to 900. None took 2 s.
+- Watch lists that were doubled, cut short, linked or not in UTF-8, and `plan` piped into itself.
+
+Nothing panicked, and `plot` reports each of the losses below truly.
+
+### Bugs
+**1. On a narrow port, a lone variable at 1 Hz never gets a sample, with no warning.**
+
+    echo 'a1 0x100c f64 1 0x1000' | scope plot - --words 3 --for 60s
+
+- Right: 60 samples. `plan` says that this needs 10 of the port's 3000 words a second. The other
+  five angles each get every sample on this port, so it can read such a value between two updates.
+  This one does too with `--words 1 --setup 0`. README.md allows for losses to updates, but here no
+  try succeeds, whenever it's made.
+- Seen: the chart is empty, with 0 kept, 60 missed and 10000 discarded, and the port is full
+  throughout. Ten minutes with each of five seeds gave no sample either, so a trigger on it can't
+  fire. With `--words 8 --setup 6` the same befalls `angle[2]` and `angle[3]`, and with
+  `--words 12 --setup 10`, `angle[2]` to `angle[5]`.
+
+**2. On the default port, merging two slower variables costs two 1000 Hz ones 40% of their
+samples.** Give this list to `plot - --for 10s`:
+
+    parts 0x400c u32 1000
+    step  0x4010 u8  1000
+    c2    0x2008 i16 1000
+    c5    0x200e i16 1000
+    c1    0x2006 i16 400
+    s2    0x103c f32 400
+    s5    0x1048 f32 400
+
+- Right: nothing is missed, by rule 8 of NOTES.md. With `s5` at 0x3004, it's read apart from `s2`,
+  the reads need the same 11400 words, and nothing is missed. So NOTES.md's exception, for short
+  reads that would overload the port, doesn't excuse merging these two.
+- Seen: `s2` and `s5` share a read, and `parts` and `step` each miss 4000 of 10000 samples, with
+  none discarded. `plan` does call that read too long.
+
+**3. 1000 Hz variables lose samples where NOTES.md says that they lose none.** Give this list to
+`plot - --for 10s`:
+
+    s4 0x1044 f32 1000
+    c0 0x2004 i16 1000
+    a3 0x101c f64 260 0x1000
+    z  0x3014 f64 260 0x3000
+
+- Right: "if the reads need no more words than it has, and each fits between the fast ones, the
+  1000 Hz variables lose none". `plan` says that they need 11200 of 12000 words, and calls none too
+  long. If they really need more than the port has, it should say "That's too many".
+- Seen: `s4` and `c0` each miss 400 of 10000 samples, and `plan` says only "That leaves little
+  room". With `a3` and `z` at 300 Hz, they each miss 2000.
+
+**4. `plan` says that samples will be missed from a list that misses none, with a third of the port
+idle.** Give this list to `plan -`, and then to `plot - --for 10s`:
+
+    s0 0x1034 f32 1000
+    s1 0x1038 f32 900
+    s2 0x103c f32 800
+    s3 0x1040 f32 700
+    s4 0x1044 f32 650
+
+- Right: no "That's too many", which by README.md means that the reads need more words than the port
+  has, and tells the user to lower rates or drop variables.
+- Seen: "The reads need 12150 of the port's 12000 words a second. That's too many, so samples will
+  be missed." Yet `plot` misses nothing, and the port carries 7750 words a second.
+
+### Known gaps, for the owner to decide
+- **A read at exactly 500 Hz is never called too long.** Beside `s0 0x1034 f32 1000` and
+  `c0 0x2004 i16 1000`, `angle[0]` and `angle[5]` at 500 Hz share a read that can't go between them.
+  `c0` misses half its samples, and `plan` says only "That leaves little room".
+- **`plan` shows spare words that retries can't have.** Beside `speed[4]` and `current[0]` at
+  1000 Hz, the six angles at 100 Hz need 11000 of 12000 words by its count. They really fill the
+  port, and each loses a quarter of its samples to updates.
