@@ -27,12 +27,14 @@
     was split, delayed or made again.
 14. A trigger changes nothing that's read, and memory doesn't grow with the wait or the hold.
 15. A notch is never under the wrong time, however far the chart has scrolled.
+16. A variable whose counter is the right one is never called torn.
 
 ## Other rules
 - An update counter is a 32-bit word that the controller adds 1 to before an update and again after
   it. So a value is also discarded when its counter is odd, even if that didn't change.
 - A variable that fits in a word may name a counter too, and is then checked like a wide one.
-- The counter is trusted. If the watch list names the wrong word, torn values get through.
+- A value is called torn by its own bytes, so two NaNs or the two zeros can differ. Values that were
+  discarded and periods that were missed don't part two successive kept samples.
 - A rate above 1000 Hz is refused, since a variable is sampled at most once in a tick.
 - A port is crowded if the reads need more than 1000 × (`--words` − `--setup`) words a second. `plan`
   then says "That's too many" or "That leaves little room". Its other two warnings are only advice,

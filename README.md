@@ -122,6 +122,15 @@ The types are u8, i8, u16, i16, u32, i32, f32, u64, i64 and f64. Memory is 64 Ki
 32-bit words. A value that lies in more than one word needs the address of its update counter.
 Rates go from 0.001 to 1000 Hz. A line ends with LF, CR LF or a lone CR.
 
+**If the list names the wrong counter, torn values are kept,** and can fire a trigger. So if two
+successive kept samples of a value that lies in more than one word have different bytes but the same
+count, the summary ends with a line that names every such variable, in the list's order:
+
+    Changed while its counter didn't, so it may be torn: up
+
+That changes neither the samples, the trigger nor the exit code. **A wrong counter that keeps moving
+goes unnoticed.**
+
 ## The port
 A tick is 1 ms. The port carries `--words` words in each (12 by default), and starting a burst takes
 `--setup` of them (2 by default). The controller runs on between one word and the next.

@@ -33,7 +33,7 @@ fn all_kept(variables: [Variable], link: Link, seed: u64) -> List<Kept> {
     for arrival in 0..ticks {
       var readings = List<Reading>()
       sampler.tick(edit readings)
-      for Reading { index, tick, level } in readings {
+      for Reading { index, tick, level, .. } in readings {
         variable = variables[index]
         value = variable.kind.text_of(level else continue)
         (period, text) = (period_of(variable, tick), "{value} at {Duration.from_ms(tick)}")
@@ -149,10 +149,14 @@ fn check(variables: [Variable], link: Link, axis: Axis, after: Tick, seed: u64) 
       plain = run_for(ending.now, Scope.new(variables, link, axis), seed)
       var lines = report.summary(plain, 1).lines().map(line => Text(line))
       if marker_for(ending, axis) is some(marker) { lines.insert(3 * variables.size, marker) }
-      expect report.summary(triggered, 1) == "{(lines + [""] + ending.lines).join("\n")}\n"
+
+      // The trigger's lines follow the count of words, ahead of any about torn values.
+      end = 1 + (lines.find_where(line => line.starts_with("In ")) else panic("it has that count"))
+      expected = lines[..end] + [""] + ending.lines + lines[end..]
+      expect report.summary(triggered, 1) == "{expected.join("\n")}\n"
 
       step = Tick(1 + seed % 23)
-      gridded = with_grid(lines + [""] + ending.lines, ending, axis, step)
+      gridded = with_grid(expected, ending, axis, step)
       expect report.summary(triggered, 1, step) == "{gridded.join("\n")}\n"
 
       // It stores only a few samples of each variable, however long the wait or the hold.

@@ -138,6 +138,12 @@ pub fn summary(scope: Scope, height: Height, step: Step? = none) -> Text {
 
   text.add("\n{rates_table(scope)}")
   if scope.capture is some(capture) { text.add("\n{trigger_text(scope, capture)}") }
+
+  torn = scope.channels.filter(each => each.witness.may_be_torn).map(each => each.variable.name)
+  if not torn.is_empty() {
+    text.add("\nChanged while its counter didn't, so it may be torn: {torn.join(" ")}\n")
+  }
+
   text
 }
 

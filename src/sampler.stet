@@ -9,10 +9,12 @@ import ./schedule { Schedule }
 import ./transcript { Transcript }
 import ./value { Level }
 import ./watch_list { Variable }
+import ./witness { Stamp }
 
 // A variable's value in a tick, or none if that was discarded. `index` is its place in the watch
 // list. Once a variable has a value in one of its periods, it gets no more readings in that period.
-pub data Reading { index: Size, tick: Tick, level: Level? }
+// It has a stamp just if it's kept and lies in more than one word.
+pub data Reading { index: Size, tick: Tick, level: Level?, stamp: Stamp? = none }
 
 pub type Sampler {
   pub readonly now: Tick = 0,  // the next tick to run
@@ -182,8 +184,10 @@ fn deliver(
   for member in read.members {
     tick = ticks[member.at]
     if tick < due_at[member.index] { continue }
-    level = member.value(words).map(bits => member.variable.kind.level(bits))
-    readings.push(Reading { index: member.index, tick, level })
+    bits = member.value(words)
+    level = bits.map(kept => member.variable.kind.level(kept))
+    stamp = stamp_for(member.variable, bits, words[0])
+    readings.push(Reading { index: member.index, tick, level, stamp })
     if level is none {
       has_discarded = true
     } else {
@@ -192,6 +196,12 @@ fn deliver(
   }
 
   has_discarded
+}
+
+// A level wouldn't do for the bytes, since two NaNs of an f32 can have the same one.
+fn stamp_for(variable: Variable, bits: u64?, count: u32) -> Stamp? {
+  if variable.first_word() == variable.last_word() { return none }
+  Stamp { bytes: variable.kind.own_bytes(try bits), count }
 }
 
 // Whether this is the member's reading, from its read's words and their ticks.

@@ -6,11 +6,13 @@ import ./sampler { Reading, Sampler }
 import ./strip { Axis, Mark, Strip, missed_until }
 import ./tally { Tally }
 import ./watch_list { Variable }
+import ./witness { Witness }
 
 pub type Channel {
   pub readonly variable: Variable,
   pub readonly tally: Tally,
   pub readonly strip: Strip,
+  pub readonly witness: Witness,
   readings: ProofOnly<List<Reading>> = proof_only([]),  // all that it has recorded
 }
   claim @tally.rate == @variable.rate and @strip.rate == @variable.rate
@@ -30,6 +32,8 @@ pub type Channel {
   // The table and the chart agree.
   claim @tally.next_period == @strip.periods.size
   claim @tally.kept == @strip.periods.count(mark => not mark.has_miss)
+  // The witness has seen each stamp, in order.
+  claim @witness.stamps == @readings.filter_map(reading => reading.stamp)
 
 // Whether the reading has a value, and this is its period and its mark.
 spec fn is_marked(reading: Reading, variable: Variable, period: Int, mark: Mark) -> Bool {
@@ -100,6 +104,7 @@ pub fn Scope.new(variables: [Variable], link: Link, axis: Axis, request: Request
       variable,
       tally: Tally.new(variable.rate),
       strip: Strip.new(axis, variable.rate),
+      witness: Witness.new(),
     }),
     capture: request.map(asked => Capture.new(variables, asked)),
   }
@@ -160,6 +165,7 @@ fn Channel.record(edit self, reading: Reading) {
     <= max(old @strip.periods.size, reading.tick * @variable.rate / every_tick + 1)
 
   @readings = proof_only(@readings + [reading])
+  if reading.stamp is some(stamp) { @witness.see(stamp) }
   level = reading.level else return @tally.discard()
   period = period_at(@variable.rate, reading.tick)
   @tally.keep(period, level)

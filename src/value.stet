@@ -35,6 +35,9 @@ pub fn Kind.level(self, bits: u64) -> Level {
   }
 }
 
+// Clears the bytes of `bits` that are past the value's end.
+pub fn Kind.own_bytes(self, bits: u64) -> u64 { bits & (u64.max_value() >> (64 - 8 * @bytes)) }
+
 // An infinity or a NaN has no place on a chart's scale.
 pub fn Kind.is_finite(self, level: Level) -> Bool {
   @family is not :float or F64.from_ordered_bits(level).is_finite()
