@@ -1058,6 +1058,41 @@ test "a long number on a live scale isn't cut short" with scenarios {
   })
 }
 
+test "on 40 columns, the example's charts end with the present" with scenarios {
+  with_tool(() => {
+    shown = last_frame(example.utf8_lossy(), 40)
+    expect shown.count("└{"─".repeat(37)}┘") == 6
+    expect shown.contains("\n1.266s{" ".repeat(31)}3s\n")
+  })
+}
+
+test "a live chart keeps the present on the screen as it grows, and as the terminal is resized"
+    with scenarios {
+  with_tool(() => {
+    write_file("list", gripper)
+    arguments = "plot list --trigger gripper=1 --window 2s --width 40 --height 1 --grid 500ms"
+    summary = run_command(arguments).stdout
+    process = start_command("{arguments} --live", has_terminal: true)
+    process.resize(19, 24)
+    _ = tasks.sleep(525ms)
+    expect screen(process, 19).contains("└┴─────────······┘\n0s           800ms\n")
+
+    _ = tasks.sleep(700ms)
+    expect screen(process, 19).contains("└──┴─────────┴───┘\n             ^\n400ms         1.2s\n")
+
+    process.resize(13, 24)
+    _ = tasks.sleep(400ms)
+    expect screen(process, 13).contains("└────────┴─┘\n1.1s    1.6s\n")
+
+    process.resize(60, 24)
+    _ = tasks.sleep(50ms)
+    expect screen(process, 60).contains("│ 0 to 1\n└┴─────────┴─────────┴─────────┴──·······┘\n")
+
+    expect process.wait_for_exit(1s) == 0
+    expect process.terminal_output().replace("\r\n", "\n").ends_with(summary)
+  })
+}
+
 test "a signal ends a live run, and gives the screen back" with scenarios {
   with_tool(() => {
     process = start_command("plot arm --live", has_terminal: true)
