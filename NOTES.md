@@ -1,10 +1,7 @@
 # Notes
 
 ## Open questions
-- Where should a notch of `--grid` go if its character has a gap or a `!`? The ticket doesn't say.
-  For now that chart goes without it, since it would hide a miss (rules 4 and 11), or the only sign
-  of a value that isn't finite. So a chart that's all gaps has no notches. A line of their own would
-  show them all, but would make each chart a line higher.
+None.
 
 ## Rules that must always hold
 1. The controller is never paused or written to. It does just what it would do unwatched.
@@ -28,6 +25,8 @@
 14. A trigger changes nothing that's read, and memory doesn't grow with the wait or the hold.
 15. A notch is never under the wrong time, however far the chart has scrolled.
 16. A variable whose counter is the right one is never called torn.
+17. The live charts always have the present on the screen, and all that's said of them is true of
+    the part that's shown.
 
 ## Other rules
 - An update counter is a 32-bit word that the controller adds 1 to before an update and again after
@@ -77,6 +76,10 @@
   marked under the chart instead of being plotted.
 - An integer is shown exactly, and a float is rounded to six significant digits.
 - The same watch list, port, length, window, trigger and seed give the same summary, live or not.
+- A live chart that's too wide keeps both sides of its frame, and the screen's last column stays
+  empty. So 40 columns show 37 characters. It keeps at least one, which takes 3 columns to show.
+- Until such a chart is full, it leaves out the characters that are still to come before any old
+  ones. The right end of the time axis is then when its last character ends.
 - On the live screen, a name that has a digit is whole or left out, like a number.
 - With `--live`, q or Ctrl-C stops and prints the summary. A signal ends the program without one,
   and so does a terminal that can no longer be drawn on or read from.
@@ -92,5 +95,6 @@
   when it fires. On a screen that's too low for them, it's cut off like the time axis.
 - If q ends a run before its trigger has fired, the exit code is 1. If the summary can't be written,
   it's 3, fired or not.
-- A notch takes the place of a `─` or a `·`, but never of a gap or a `!`, and isn't moved aside.
+- A notch takes the place of a `─` or a `·`, but never of a gap or a `!`, and isn't moved aside or given
+  a line of its own.
 - The live screen has notches only for times that have passed, as if the run ended with that frame.

@@ -42,8 +42,10 @@ no sample, and the line under it has a gap wherever any was missed. If a variabl
 to a column, zoom in with `--window 100ms` to see each one. `scope plot --help` lists the options.
 
 With `--live`, the charts are cut to fit the terminal, but each number is shown whole or left out. A
-scale that doesn't fit beside its chart goes after the title. `--live` needs a terminal for its keys
-too, so its input can be redirected only to give it the watch list, with `-`.
+chart that's too wide leaves out its oldest characters, so the present is always on the screen. Its
+scale, its notches, the `^` and the axis's times are then those of the part that's shown. A scale
+that doesn't fit beside its chart goes after the title. `--live` needs a terminal for its keys too,
+so its input can be redirected only to give it the watch list, with `-`.
 
 ## A grid
 `--grid` takes the same times as `--for`, and notches the line under each chart at every multiple:

@@ -1,6 +1,7 @@
 // Draws a strip chart in Braille characters, each of which is 2 dots wide and 4 high.
 import ./line { Line }
-import ./strip { Mark }
+import ./rate { Tick }
+import ./strip { Axis, Mark, View }
 import ./value { Kind, Level }
 
 pub const dots_across = 2
@@ -10,6 +11,27 @@ const dots_down = 4
 const dot_bits: [[u8; dots_down]; dots_across] = [[1, 2, 4, 64], [8, 16, 32, 128]]
 
 pub type Height = Int where 1 <= it <= 1000, "has to be from 1 to 1000"
+
+// The characters that a chart's frame takes, one on each side.
+pub const frame_width = 2
+
+// Returns the part of a chart to show in `room` characters. It leaves out the oldest, except that
+// those that are still to come go first, since the present would otherwise be among the oldest.
+pub fn view_for(axis: Axis, now: Tick, room: Size) -> View {
+  require axis.columns % dots_across == 0
+
+  // It has as many whole characters as fit in the frame, or else one.
+  claim result.from % 2 == 0 and result.to <= axis.columns
+  claim result.to - result.from == min(2 * max(room - 2, 1), axis.columns)
+
+  // It has the present, which is in its last character if any older ones are left out.
+  spec filled = axis.columns_begun(now) - axis.leftmost(now)
+  claim filled <= result.to and (result.from == 0 or result.to - 2 < filled)
+
+  width = (room - frame_width).clamp(1, axis.columns / dots_across)
+  end = max(axis.columns_filled(now).ceil_div(dots_across), width)
+  View { from: (end - width) * dots_across, to: end * dots_across }
+}
 
 // Returns `height` lines of trace, with the scale on their right, and then the baseline. Each
 // column has a mark, and a flag for whether it asks for a notch.

@@ -1,6 +1,6 @@
 // Regular times, and the columns of a chart that hold them.
 import ./rate { Tick }
-import ./strip { Axis }
+import ./strip { Axis, View }
 
 pub type Step = Tick where it >= 1
 
@@ -32,8 +32,8 @@ fn Grid.first_from(self, tick: Int) -> Int {
 
 // A notch agrees with the time axis and the trigger's mark: a column holds a time just if that
 // hasn't scrolled off, and the mark for it would be there.
-pub proof fn notches_match_the_mark(axis: Axis, now: Tick, tick: Tick, offset: Size) {
-  claim if axis.ends(now) returns (from, _) and axis.place_of(tick, now) returns place {
-    axis.holds(offset, tick, now) == (tick >= from and place == offset)
+pub proof fn notches_match_the_mark(axis: Axis, view: View, now: Tick, tick: Tick, offset: Size) {
+  claim if axis.ends(view, now) returns (from, _) and axis.place_of(view, tick, now) returns place {
+    axis.holds(view.from + offset, tick, now) == (tick >= from and place == offset)
   }
 }

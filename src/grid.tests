@@ -46,7 +46,7 @@ test "each time's notch is where a trigger's mark would be, and there are no oth
   axis = Axis { window, columns }
   var expected = List.filled(columns, false)
   for tick in 0..now {
-    if (tick - origin) % step == 0 and axis.place_of(tick, now) is some(offset) {
+    if (tick - origin) % step == 0 and axis.place_of(axis.whole(), tick, now) is some(offset) {
       expected[offset] = true
     }
   }

@@ -8,6 +8,11 @@ import ./value { Level }
 // The chart shows the last `window` ticks in `columns` columns.
 pub data Axis { window: Tick, columns: Size } where window >= 1, columns >= 1
 
+// The columns from..to of a chart, which are all that a screen has room for.
+pub data View { from: Size, to: Size } where from < to
+
+pub fn Axis.whole(self) -> View { View { from: 0, to: @columns } }
+
 fn Axis.column_at(self, tick: Tick) -> Size { tick * @columns / @window }
 
 // The column that a period starts in, counting from the start of the run.
@@ -39,31 +44,43 @@ fn Axis.columns_shown(self, now: Tick) -> (Int, Int) {
   (max(end - @columns, 0), end)
 }
 
-// Returns the times at the chart's left and right ends.
-pub fn Axis.ends(self, now: Tick) -> (Tick, Tick) {
-  // The left one is the first tick that hasn't scrolled off.
-  claim every tick: Int {
-    (tick >= result.0) == (tick * @columns >= @leftmost(now) * @window)
-  }
+// Returns how many of the chart's columns have begun. The last of them is the present.
+pub fn Axis.columns_filled(self, now: Tick) -> Size {
+  claim result == @columns_begun(now) - @leftmost(now)
 
-  claim result.1 == max(now, @window)
-
-  first = @columns_shown(now).0
-  (Tick((first * @window).ceil_div(@columns)), max(now, @window))
+  (start, end) = @columns_shown(now)
+  end - start
 }
 
-// Returns the column of the chart that holds a tick that has passed, or none if it has scrolled
-// off.
-pub fn Axis.place_of(self, tick: Tick, now: Tick) -> Size? {
-  // It has a place just if it's no earlier than the time at the chart's left end.
-  claim if @ends(now) returns (from, _) { (result is not none) == (tick >= from) }
-  claim if result is some(offset) {
-    (@leftmost(now) + offset) * @window <= tick * @columns < (@leftmost(now) + offset + 1) * @window
+// Returns the times at the left and right ends of a view that has the present in it.
+pub fn Axis.ends(self, view: View, now: Tick) -> (Tick, Tick) {
+  // The left one is the first tick that hasn't scrolled off.
+  claim every tick: Int {
+    (tick >= result.0) == (tick * @columns >= (@leftmost(now) + view.from) * @window)
   }
 
-  claim if result is some(offset) and tick < now { offset < @columns }
+  // The right one is the first tick past the view, until the chart is full and it's the present.
+  claim every tick: Int {
+    (tick >= result.1) == (tick >= now and tick * @columns >= view.to * @window)
+  }
 
-  Size.of(@column_at(tick) - @columns_shown(now).0)
+  first = @columns_shown(now).0 + view.from
+  (
+    Tick((first * @window).ceil_div(@columns)),
+    Tick(max(now, (view.to * @window).ceil_div(@columns))),
+  )
+}
+
+// Returns the column of a view that holds a tick that has passed, or none if it has scrolled off.
+pub fn Axis.place_of(self, view: View, tick: Tick, now: Tick) -> Size? {
+  // It has a place just if it's no earlier than the time at the view's left end.
+  claim if @ends(view, now) returns (from, _) { (result is not none) == (tick >= from) }
+  claim if result is some(offset) { @holds(view.from + offset, tick, now) }
+  claim if result is some(offset) and tick < now {
+    view.from + offset < @columns_begun(now) - @leftmost(now)
+  }
+
+  Size.of(@column_at(tick) - @columns_shown(now).0 - view.from)
 }
 
 // Returns the ticks from..to that a column of the chart holds. A narrow one may hold none.
@@ -206,8 +223,9 @@ pub fn Strip.columns(self, now: Tick) -> List<Mark> {
 }
 
 // No miss goes unseen, however many samples share its column, if its period starts between the
-// times at the chart's ends.
-pub proof fn every_miss_is_a_gap(strip: Strip, now: Tick, period: Size) {
+// times at the ends of a view that has the present in it.
+pub proof fn every_miss_is_a_gap(strip: Strip, view: View, now: Tick, period: Size) {
+  require view.to >= strip.axis.columns_begun(now) - strip.axis.leftmost(now)
   require strip.periods.size <= period_at(strip.rate, now) + 1
   require (period + 1) * every_tick <= now * strip.rate
   require strip.periods.get(period)?.has_miss else true
@@ -215,8 +233,9 @@ pub proof fn every_miss_is_a_gap(strip: Strip, now: Tick, period: Size) {
   spec axis = strip.axis
   spec offset = axis.column_of(strip.rate, period) - axis.leftmost(now)
   spec start = (period * every_tick).ceil_div(strip.rate)
-  claim if axis.ends(now) returns (from, to) and from <= start <= to {
-    if strip.columns(now) returns marks { marks[offset].says(:miss) }
+  claim if axis.ends(view, now) returns (from, to) and from <= start <= to {
+    view.from <= offset < view.to
+      and if strip.columns(now) returns marks { marks[offset].says(:miss) }
   }
 
   prove axis.column_of(strip.rate, period) < axis.columns_begun(now)
