@@ -129,6 +129,63 @@ test "plan warns if there's little room to read discarded values again" with sce
   })
 }
 
+const little_room = "That leaves little room, so samples may be missed."
+const unfit = "Some reads don't fit in their own periods, so samples may be missed."
+
+fn speeds_and_currents(hertz: Int) -> Text {
+  speeds = List.filled_by(6, at => "speed[{at}] {0x1034 + 4 * at} f32 {hertz}\n")
+  currents = List.filled_by(6, at => "current[{at}] {0x2004 + 2 * at} i16 {hertz}\n")
+  (speeds + currents).join("")
+}
+
+test "plan warns of reads that don't fit in their periods, if it warns of nothing else"
+    with scenarios {
+  (hertz, words, ending) = each(
+    (600, 12, "7800 of the port's 12000 words a second.\n{unfit}"),
+    (600, 13, "7800 of the port's 13000 words a second."),
+    (800, 12, "10400 of the port's 12000 words a second.\n{little_room}"),
+  )
+  with_tool(() => {
+    stdout = """
+       Hz  words  bursts    variables
+      {hertz}      8  0x1034+6  speed[0] speed[1] speed[2] speed[3] speed[4] speed[5]
+      {hertz}      5  0x2004+3  current[0] current[1] current[2] current[3] current[4] current[5]
+
+      The reads need {ending}
+
+      """
+    expect run_command("plan - --words {words}", input: speeds_and_currents(hertz))
+      == CommandResult { stdout }
+  })
+}
+
+test "plan doesn't warn of a list that loses samples only to updates" with scenarios {
+  with_tool(() => {
+    list = """
+      a0  0x1004  f64  200  0x1000
+      a1  0x100c  f64  200  0x1000
+      c0  0x2004  i16  200
+      a3  0x101c  f64  100  0x1000
+      s0  0x1034  f32  100
+      s5  0x1048  f32  100
+      p1  0x300c  f64  100  0x3000
+      """
+    stdout = """
+       Hz  words  bursts                      variables
+      200     10  0x1000+5 0x1000+1           a0 a1
+      200      3  0x2004+1                    c0
+      100     10  0x1000+1 0x101c+2 0x1000+1  a3
+      100      3  0x1034+1                    s0
+      100      3  0x1048+1                    s5
+      100     10  0x3000+5 0x3000+1           p1
+
+      The reads need 5200 of the port's 12000 words a second.
+
+      """
+    expect run_command("plan -", input: list) == CommandResult { stdout }
+  })
+}
+
 const too_long = "Too long to go between the faster reads, so samples may be missed:"
 
 test "plan names the variables whose reads are too long to go between the faster ones"
