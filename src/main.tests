@@ -4,6 +4,7 @@ import extra/tui
 import server/scenarios {
   CommandResult, HostProcess, becomes_true, run_command, start_command, write_file,
 }
+import ./crowds { SmallSetup }
 
 const arm_list = """
   # Two joints and the gripper
@@ -183,6 +184,55 @@ test "plan doesn't warn of a list that loses samples only to updates" with scena
 
       """
     expect run_command("plan -", input: list) == CommandResult { stdout }
+  })
+}
+
+// Neighboring words that the controller never writes, so no value of theirs is discarded.
+type Block { words: Words, hertz: Hertz, is_checked: Bool }
+type Words = Int where 1 <= it <= 6
+type Hertz = Int where 100 <= it <= 1000
+type Blocks = List<Block> where 1 <= it.size <= 3
+
+fn list_of(blocks: [Block]) -> Text {
+  var list = ""
+  for at, block in blocks {
+    counter = 0x8000 + 0x100 * at
+    for word in 1..=block.words {
+      list.add("v {counter + 4 * word} u32 {block.hertz}")
+      list.add(if block.is_checked { " {counter}\n" } else { "\n" })
+    }
+  }
+
+  list
+}
+
+// The column of misses in a summary's table.
+fn misses_in(summary: Str) -> List<Int> {
+  rows = summary.lines().map(line => line.words().list()).filter(row => row.size == 6)
+  rows.filter_map(row => if row[3].to_int() is none { none } else { row[4].to_int() })
+}
+
+test "on the narrowest port with no other warning, plan warns just if plot then misses a sample" (
+  blocks: Blocks,
+  setup: SmallSetup,
+) with scenarios {
+  set_time_limit(120s)
+  with_tool(() => {
+    list = list_of(blocks)
+    for words in setup + 1..1000 {
+      options = "- --words {words} --setup {setup}"
+      planned = run_command("plan {options}", input: list).stdout
+      is_warned = planned.ends_with("a second.\n{unfit}\n")
+      if is_warned or planned.ends_with("a second.\n") {
+        misses = misses_in(run_command("plot {options} --for 10s --width 1", input: list).stdout)
+        expect misses.size == list.count("\n") and is_warned == (misses.sum() > 0)
+        return
+      }
+
+      expect not planned.contains(unfit)
+    }
+
+    panic("these few variables fit in the widest port")
   })
 }
 
