@@ -11,7 +11,7 @@ None.
 4. Every sample that I asked for and didn't get shows as a gap. Nothing is made up to fill it.
 5. The rate that's reported is the rate that I really got.
 6. If the port has room to spare, I lose samples only to updates. If it hasn't, every variable still
-   gets its turn.
+   gets its turn. A port whose reads `plan` says don't fit in their periods has no room to spare.
 7. While the port has room for its whole merged read before its period ends, a discarded value is
    read again. A value that can't be read again doesn't hold up one that can.
 8. Merging my variables into one read never shuts out a 1000 Hz variable that separate reads would
@@ -27,6 +27,7 @@ None.
 16. A variable whose counter is the right one is never called torn.
 17. The live charts always have the present on the screen, and all that's said of them is true of
     the part that's shown.
+18. If no variable has a counter and `plan` gives no warning, 10 s of `plot` misses nothing.
 
 ## Other rules
 - An update counter is a 32-bit word that the controller adds 1 to before an update and again after
@@ -36,8 +37,8 @@ None.
   discarded and periods that were missed don't part two successive kept samples.
 - A rate above 1000 Hz is refused, since a variable is sampled at most once in a tick.
 - A port is crowded if the reads need more than 1000 × (`--words` − `--setup`) words a second. `plan`
-  then says "That's too many" or "That leaves little room". Its other two warnings are only advice,
-  and change neither the reads nor the schedule.
+  then says "That's too many" or "That leaves little room". Its other warnings are only advice, and
+  change neither the reads nor the schedule.
 - If the port isn't crowded, but would be with each read that has a counter counted twice, `plan`
   says that there's little room to read discarded values again.
 - The room is `--words`, less the words of the reads at 500 Hz or more. If there are any of those, a

@@ -148,8 +148,8 @@ With the default setup, an aligned 64-bit value needs the fast reads to leave 6 
 value fits beside two of those, and none fits beside three.
 
 No room is kept for variables at 500 Hz or less. So on a narrow port, a read that takes several
-ticks can cost one of those a sample too. `plan` warns of that for those at 500 Hz, but not for
-slower ones.
+ticks can cost one of those a sample too. `plan` names such a read if that's at 500 Hz, and
+otherwise says only that some reads don't fit.
 
 `scope` exits with 0 even if samples were missed, with 1 if a trigger never fired, with 2 for a bad
 option or watch list or for a terminal that's missing or fails, and with 3 if its output couldn't be
@@ -168,7 +168,13 @@ written.
   samples, however idle the port is. Raise `--words`, or take some of the faster variables out or
   below 500 Hz. Lowering the named variables' rates doesn't by itself make their reads shorter, but
   watching fewer of those that share a read can. This line comes last, and can follow any of the
-  others.
+  three above.
+- **Some reads don't fit in their own periods:** none of those applies, and yet `plot --for 10s`
+  would miss a sample even if no value were discarded. A period is whole ticks, so at 600 Hz some
+  last only one, and all the reads that are due in it have to fit. Raise `--words`, often by just
+  one, or lower the fastest rates to 500, 250 or another that divides 1000, or watch fewer
+  variables. Such a port has no room to spare, but the warning is only advice, and changes no read.
+  **Only the first 10 s are judged,** so a longer run may still miss a sample.
 
 **A list with no warning can still lose samples to updates,** if a value is discarded each time that
 it's read in a period. `plot` counts what was really missed.

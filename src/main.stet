@@ -9,9 +9,9 @@ import ./condition
 import ./debug_port { Allowance, DebugPort, Link }
 import ./grid { Step }
 import ./live
-import ./plan
 import ./probe { Probe }
 import ./rate { Tick }
+import ./rehearsal { judged_ticks }
 import ./report
 import ./sampler { Sampler }
 import ./scope { Scope }
@@ -149,7 +149,7 @@ fn run(options: Options) -> Outcome {
   link = Link { allowance: options.words, setup: options.setup }
   match options.command {
     :map => Outcome { output: report.memory_map() }
-    :plan(file) => Outcome { output: report.plan_table(plan.plan(load(file), link), link) }
+    :plan(file) => Outcome { output: report.plan_table(load(file), link, judged_ticks) }
     :plot(file, plot) => watch(load(file), link, plot)
   }
 }

@@ -8,12 +8,14 @@ import ./line { Line, Piece }
 import ./memory { Word, address_text, word_bytes }
 import ./plan
 import ./rate { Tick, hertz_text, one_hertz, ticks_per_second }
-import ./read as reads { Read }
+import ./read as reads
+import ./rehearsal
 import ./scope { Channel, Scope }
 import ./symbols { Symbol }
 import ./tally { Tally }
 import ./trigger { Sample }
 import ./value { Kind }
+import ./watch_list { Variable }
 
 // Lists the controller's variables as a watch list, for the user to cut down.
 pub fn memory_map() -> Text {
@@ -30,7 +32,9 @@ pub fn memory_map() -> Text {
   unicode.format_table(rows, [])
 }
 
-pub fn plan_table(planned: [Read], link: Link) -> Text {
+// Shows the reads, and any warnings. The last that it tries is about the first `judged` ticks.
+pub fn plan_table(variables: [Variable], link: Link, judged: Tick) -> Text {
+  planned = plan.plan(variables, link)
   var rows: List<List<Text>> = [["Hz", "words", "bursts", "variables"]]
   for read in planned {
     rows.push([
@@ -45,20 +49,28 @@ pub fn plan_table(planned: [Read], link: Link) -> Text {
   capacity = link.allowance * ticks_per_second
   var text = unicode.format_table(rows, [:right, :right])
   text.add("\nThe reads need {hertz_text(needed)} of the port's {capacity} words a second.\n")
+  var warnings = List<Text>()
   if needed > capacity * one_hertz {
-    text.add("That's too many, so samples will be missed.\n")
+    warnings.push("That's too many, so samples will be missed.")
   } else if plan.is_crowded(planned, link) {
-    text.add("That leaves little room, so samples may be missed.\n")
+    warnings.push("That leaves little room, so samples may be missed.")
   } else if plan.is_crowded_by_retries(planned, link) {
-    text.add("That leaves little room to read discarded values again, so samples may be missed.\n")
+    warnings.push(
+      "That leaves little room to read discarded values again, so samples may be missed."
+    )
   }
 
   too_long = plan.too_long(planned, link)
   if not too_long.is_empty() {
     names = too_long.join(" ")
-    text.add("Too long to go between the faster reads, so samples may be missed: {names}\n")
+    warnings.push("Too long to go between the faster reads, so samples may be missed: {names}")
   }
 
+  if warnings.is_empty() and rehearsal.misses_any(variables, link, judged) {
+    warnings.push("Some reads don't fit in their own periods, so samples may be missed.")
+  }
+
+  for warning in warnings { text.add("{warning}\n") }
   text
 }
 

@@ -4,7 +4,6 @@ import ./debug_port { DebugPort }
 import ./probe { Probe }
 import ./sampler { Reading, Sampler }
 import ./strip { Axis }
-import ./watch_list { Variable }
 
 // One of the controller's variables.
 type Pick { symbol: Symbol, element: Element, pace: Pace, is_checked: Bool }
@@ -233,9 +232,17 @@ fn warnings_for(rows: [Row], checked: [Text], link: Link) -> List<Text> {
   warnings
 }
 
-test "the plan's warnings are those that its own table calls for" (
+// Whether a run on the real controller misses a sample.
+fn has_miss(variables: [Variable], link: Link, length: Tick) -> Bool {
+  var scope = Scope.new(variables, link, Axis { window: 1, columns: 2 })
+  with DebugPort = Probe.new(link, 1) { scope.run_until(length) }
+  scope.channels.any(channel => channel.tally.missed(length) > 0)
+}
+
+test "the plan's warnings are those that its own table calls for, or else that a run does" (
   wishes: Wishes,
   setup: SmallSetup,
+  judged: Ticks,
 ) {
   unnamed = crowds.variables_for(wishes)
   variables = List.filled_by(unnamed.size, index => Variable { ..unnamed[index], name: "v{index}" })
@@ -243,9 +250,16 @@ test "the plan's warnings are those that its own table calls for" (
   for payload in 1..=40 {
     link = Link { allowance: payload + setup, setup }
     planned = plan.plan(variables, link)
-    printed = plan_table(planned, link)
+    printed = plan_table(variables, link, judged)
     lines = printed.lines()
     rows = lines[1..planned.size + 1].map(line => row_of(line))
-    expect lines[planned.size + 3..].map(line => Text(line)) == warnings_for(rows, checked, link)
+    var warnings = warnings_for(rows, checked, link)
+
+    // The controller never writes to these variables' words, so none of them is discarded.
+    if warnings.is_empty() and has_miss(variables, link, judged) {
+      warnings.push("Some reads don't fit in their own periods, so samples may be missed.")
+    }
+
+    expect lines[planned.size + 3..].map(line => Text(line)) == warnings
   }
 }

@@ -1,0 +1,37 @@
+// Tries a watch list on a controller that never updates, to see what the schedule alone would lose.
+import ./debug_port { Burst, DebugPort, Link }
+import ./rate { Tick, period_at, ticks_per_second }
+import ./sampler { Reading, Sampler }
+import ./tally { Tally }
+import ./watch_list { Variable }
+
+// How much of a run `plan` judges.
+pub const judged_ticks = 10 * ticks_per_second
+
+// Its memory is all zeros, so every counter is even and stays the same.
+type Still {}
+
+Still is DebugPort {
+  fn transfer(self, bursts: [Burst], edit words: List<u32>) {
+    for burst in bursts { words.grow_by(burst.count, 0) }
+  }
+}
+
+// Whether a run of this length would miss a sample, even with no value discarded.
+pub fn misses_any(variables: [Variable], link: Link, length: Tick) -> Bool {
+  var sampler = Sampler.new(variables, link), readings = List<Reading>()
+  var tallies = variables.map(variable => Tally.new(variable.rate))
+  with DebugPort = Still {} {
+    for _ in 0..length {
+      readings.clear()
+      sampler.tick(edit readings)
+      for reading in readings {
+        level = reading.level else panic("a counter that stands at 0 discards nothing")
+        edit tally = tallies[reading.index]
+        tally.keep(period_at(tally.rate, reading.tick), level)
+      }
+    }
+  }
+
+  tallies.any(tally => tally.missed(length) > 0)
+}
