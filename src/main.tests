@@ -317,6 +317,45 @@ test "plot reports the rate that each variable got" with scenarios {
   })
 }
 
+test "a lone variable at 1 Hz gets every sample on the narrowest port" with scenarios {
+  with_tool(() => {
+    stdout = """
+      a1 = 15.1565  (1 of 1 Hz)
+      │⢸⡆⣷⢰⡄⣷⢸⡆⣦⢸⡆⣷⢰⡄⣷⢸⡆⣦⢸⡆⣦⢸⡆⣷⢰⡄⣷⢸⡆⣦│ 45.4767
+      │⡸⢣⠟⡼⠣⠛⡼⢣⠟⠜⢣⠟⡼⠣⠋⡾⢣⠟⡼⢱⠟⡼⢣⠟⡼⠣⠛⡼⢣⠟│ 4.32169
+      └──────────────────────────────┘
+      0s                           60s
+      {report.legend}
+
+      variable  wanted Hz  achieved Hz  kept  missed  discarded
+      a1                1            1    60       0       1146
+
+      In 60000 ticks, the port carried 14472 of the 180000 words that it allows.
+
+      """
+    arguments = "plot - --words 3 --for 60s --width 30 --height 2"
+    expect run_command(arguments, input: "a1 0x100c f64 1 0x1000\n") == CommandResult { stdout }
+  })
+}
+
+test "each angle alone gets every sample on a port with a long setup" with scenarios {
+  port = each("--words 8 --setup 6", "--words 12 --setup 10")
+  with_tool(() => {
+    for joint in 0..6 {
+      list = "a {0x1004 + 8 * joint} f64 1 0x1000"
+      expect misses_in(run_command("plot - {port} --for 5s", input: list).stdout) == [0]
+    }
+  })
+}
+
+test "a lone value gets its samples even if its read has to begin late in a tick" with scenarios {
+  with_tool(() => {
+    // From the start of a tick, this read takes longer than the drives' cycle.
+    list = "current 0x2004 i16 1 0x2000"
+    expect misses_in(run_command("plot - --words 5 --for 5s", input: list).stdout) == [0]
+  })
+}
+
 test "plot keeps to the port that's asked for, and its seed picks the noise" with scenarios {
   with_tool(() => {
     // With this setup, a tick has room for only one of the two.
