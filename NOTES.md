@@ -45,6 +45,8 @@ None.
   slower read is too long unless it can be cut in two parts that each cost no more than the room. A
   part may be empty, and a burst that's cut pays its setup twice. `plan` names the variables of
   such reads in its last line, in the table's order, whatever else it warns of.
+- A read goes straight through a gap of up to `--setup` words, unless it would take more ticks that
+  way, from the start of one.
 - Variables are merged up to one tick's allowance, and only if they don't have different counters. A
   slower one joins a faster read only at half its rate or less, and only if that's no dearer.
 - If that would shut out a variable above 750 Hz, reads are kept short enough to go between the fast

@@ -112,7 +112,7 @@ fn Planner.add(edit self, index: Size, variable: Variable) {
     if not draft.suits(variable) { continue }
     grown = draft.shape.with_variable(variable, @link)
     added_load = (grown.cost - draft.shape.cost) * draft.rate
-    is_short = grown.cost <= max(@link.allowance, draft.shape.cost)
+    is_short = grown.cost <= @link.allowance or grown.words(@link) == draft.shape.words(@link)
     if added_load < least_load and is_short and @may_merge(draft, variable, alone, grown) {
       (chosen, shape, least_load) = (candidate, grown, added_load)
     }
@@ -182,10 +182,10 @@ fn Shape.with_variable(self, variable: Variable, link: Link) -> Shape {
   }
 
   counter = @counter else variable.counter
-  Shape { counter, data, cost: reads.cost(reads.route(counter, data, link.setup), link.setup) }
+  Shape { counter, data, cost: reads.cost(reads.route(counter, data, link), link.setup) }
 }
 
-fn Shape.words(self, link: Link) -> List<Word> { reads.route(@counter, @data, link.setup) }
+fn Shape.words(self, link: Link) -> List<Word> { reads.route(@counter, @data, link) }
 
 fn Draft.finish(self, variables: [Variable], link: Link) -> Read {
   claim result.is_for(variables)

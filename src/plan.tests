@@ -33,6 +33,10 @@ test "a read stops growing at a tick's allowance" {
   expect planned("a 4 f64 50 0\nb 4 u32 50", allowance: 4) == ["ab [0, 1, 2, 0]"]
 }
 
+test "a read that's longer than a tick isn't slowed by a variable that would cost no more words" {
+  expect planned("a 12 f64 2 0\nb 4 f64 1 0", allowance: 3) == ["a [0, 3, 4, 0]", "b [0, 1, 2, 0]"]
+}
+
 // The names in each read, leaving out those of the fast variables, which are all called "f".
 fn merged_beside(fast: Str, list: Str, allowance: debug_port.Allowance = 12) -> List<Text> {
   names = planned(fast + list, allowance).map(read => Text(read.cut(' ').0))

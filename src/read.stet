@@ -3,6 +3,7 @@
 // If any of those has an update counter, the counter is both the first word and the last.
 part proofs/read
 
+import ./debug_port { Link }
 import ./memory { Word, word_bytes }
 import ./rate { Rate }
 import ./watch_list { Variable }
@@ -70,21 +71,41 @@ fn is_covered(member: Member, words: [Word]) -> Bool {
 }
 
 // Returns the words to fetch for `data`, which is in ascending order. It reads straight through a
-// gap if that costs no more than starting a new burst.
-pub fn route(counter: Word?, data: [Word], setup: Size) -> List<Word> {
+// gap if that costs no more than starting a new burst, unless the read would take more ticks. On a
+// port that pays a setup in each tick anyway, those would only leave more time for an update.
+pub fn route(counter: Word?, data: [Word], link: Link) -> List<Word> {
+  through = route_by(counter, data, link.setup)
+  if cost(through, link.setup) <= link.allowance { return through }
+  direct = route_by(counter, data, 0)
+  if ticks_for(direct, link) < ticks_for(through, link) { direct } else { through }
+}
+
+// Reads through the gaps of up to `longest_gap` words.
+fn route_by(counter: Word?, data: [Word], longest_gap: Size) -> List<Word> {
   var words = List<Word>()
   if counter is some(before) { words.push(before) }
-  for word in data { go_to(edit words, word, setup) }
-  if counter is some(after) { go_to(edit words, after, setup) }
+  for word in data { go_to(edit words, word, longest_gap) }
+  if counter is some(after) { go_to(edit words, after, longest_gap) }
   words
 }
 
-fn go_to(edit words: List<Word>, word: Word, setup: Size) {
-  if words.last() is some(last) and word - last - 1 <= setup {
+fn go_to(edit words: List<Word>, word: Word, longest_gap: Size) {
+  if words.last() is some(last) and word - last - 1 <= longest_gap {
     for between in last + 1..word { words.push(between) }
   }
 
   words.push(word)
+}
+
+// Returns how many ticks these words take, if they have the port to themselves.
+fn ticks_for(words: [Word], link: Link) -> Size {
+  var ticks = 0, sent = 0
+  while sent < words.size {
+    sent += fitting(words[sent..], link.allowance, link.setup)
+    ticks += 1
+  }
+
+  ticks
 }
 
 // Each word takes one of the allowance, and a setup too unless it follows on from the one before.

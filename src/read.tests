@@ -1,6 +1,6 @@
 import ./value { Kind }
 
-test route {
+test route_by {
   none, [4, 5], 2 => [4, 5]
   none, [4, 7], 2 => [4, 5, 6, 7]
   none, [4, 8], 2 => [4, 8]
@@ -10,6 +10,13 @@ test route {
   5, [4, 6], 2    => [5, 4, 5, 6, 5]
   4, [4], 2       => [4, 4, 4]
   90, [4, 5], 2   => [90, 4, 5, 90]
+}
+
+test "a read goes through a gap unless that takes more ticks" {
+  expect route(0, [3, 4], Link { allowance: 12, setup: 2 }) == [0, 1, 2, 3, 4, 0]
+  expect route(0, [3, 4], Link { allowance: 5, setup: 2 }) == [0, 1, 2, 3, 4, 0]
+  expect route(0, [3, 4], Link { allowance: 4, setup: 2 }) == [0, 3, 4, 0]
+  expect route(0, [5, 6], Link { allowance: 8, setup: 6 }) == [0, 5, 6, 0]
 }
 
 test cost {
