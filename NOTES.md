@@ -28,6 +28,7 @@ None.
 17. The live charts always have the present on the screen, and all that's said of them is true of
     the part that's shown.
 18. If no variable has a counter and `plan` gives no warning, 10 s of `plot` misses nothing.
+19. A lone variable gets samples on any port that could read it between two updates.
 
 ## Other rules
 - An update counter is a 32-bit word that the controller adds 1 to before an update and again after
@@ -56,6 +57,9 @@ None.
 - Retries take turns with the room that's left over. In the second half of its period, a retry may
   go ahead of a read that's due later, unless the port is crowded. Such retries take at most
   half of the idle words.
+- If the plan's only read is longer than a tick, and is discarded 64 times in a row, it begins as
+  late in a tick as it can for the rest of the run. The words before its counter fill that time, and
+  count as carried.
 - A retry is of the whole read, so it needs room for all of the variables that were merged in it.
 - While a long read waits for the next tick, another read or a retry is made only if it ends in this
   one.

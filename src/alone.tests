@@ -33,13 +33,13 @@ fn quickest_micros(variable: Variable, counter: Int, link: Link) -> Int {
   (1000 * least).ceil_div(link.allowance)
 }
 
-fn gets_a_sample(variables: [Variable], link: Link, seed: u64) -> Bool {
-  var sampler = Sampler.new(variables, link), readings = List<Reading>()
+fn gets_a_sample(variable: Variable, link: Link, seed: u64) -> Bool {
+  var sampler = Sampler.new([variable], link), readings = List<Reading>()
   with DebugPort = Probe.new(link, seed) {
     for _ in 0..1000 {
       readings.clear()
       sampler.tick(edit readings)
-      if readings.any(reading => reading.index == 0 and reading.level is not none) { return true }
+      if readings.any(reading => reading.level is not none) { return true }
     }
   }
 
@@ -63,7 +63,6 @@ fn values_of(task: Task, pace: Pace) -> List<Variable> {
 type Setup = Int where 0 <= it <= 12
 
 test "a lone variable gets samples on any port that could read it between two updates" (
-  task: Task,
   pace: Pace,
   setup: Setup,
   seed: u64,
@@ -71,9 +70,11 @@ test "a lone variable gets samples on any port that could read it between two up
   // On the widest of these, any of the reads fits in a tick.
   for allowance in setup + 1..=3 * setup + 5 {
     link = Link { allowance, setup }
-    for variable in values_of(task, pace) {
-      if quickest_micros(variable, task.block / 4, link) <= quiet_micros(task) {
-        expect gets_a_sample([variable], link, seed)
+    for task in Task.all {
+      for variable in values_of(task, pace) {
+        if quickest_micros(variable, task.block / 4, link) <= quiet_micros(task) {
+          expect gets_a_sample(variable, link, seed)
+        }
       }
     }
   }

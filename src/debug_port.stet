@@ -68,3 +68,17 @@ pub fn Packet.add(edit self, word: Word) -> Bool {
 
   true
 }
+
+// Puts off the packet's words until the end of the tick, by beginning its first burst with those
+// that lie before them. Returns how many it added.
+pub fn Packet.pad_start(edit self) -> Size {
+  claim @link == old @link
+  claim words_in(@bursts).size == result + words_in(old @bursts).size
+  claim words_in(@bursts)[result..] == words_in(old @bursts)
+
+  burst = @bursts.first() else return 0
+  padding = min(@room(), burst.first)
+  @bursts[0] = Burst { first: burst.first - padding, count: burst.count + padding }
+  @used += padding
+  padding
+}

@@ -109,7 +109,9 @@ pub fn Sampler.tick(edit self, edit readings: List<Reading>) {
 
   spec earliest = @earliest_to_come()
   @packet.clear()
+  begins_late = @schedule.is_stuck() and @started.is_empty()
   @schedule.fill(@now, @planned, edit @packet, edit @started)
+  padding = if begins_late { @packet.pad_start() } else { 0 }
   DebugPort.transfer(@packet.bursts, edit @fetched)
   @transcript = proof_only(
     Transcript {
@@ -124,7 +126,7 @@ pub fn Sampler.tick(edit self, edit readings: List<Reading>) {
 
   spec start = @transcript.words.size - @fetched.size
   spec unsent = @schedule.unsent(@planned)
-  var delivered = 0
+  var delivered: Int = padding
   while @started.first() is some(index)
       and delivered + @planned[index].words.size <= @fetched.size {
     invariant 0 <= delivered <= @fetched.size and @schedule.unsent(@planned) == unsent

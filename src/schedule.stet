@@ -41,6 +41,8 @@ pub type Schedule {
   retries: List<Size> = [],       // in the order they were asked for
   paid_off_at: Tick = 0,          // when the retries that were rushed are paid for
   unfinished: Attempt? = none,
+  is_lone_and_long: Bool,  // whether there's one read, and it doesn't fit in a tick
+  discards: Size = 0,      // how many reads in a row had a value discarded, or more once it's stuck
 }
   claim if @unfinished is some(attempt) { attempt.words_sent > 0 }
 
@@ -58,7 +60,8 @@ pub fn Schedule.new(planned: [Read], link: Link) -> Schedule {
   has_room = reserves.has_room(planned, link) and planned.any(read => read.rate == every_tick)
   reserve = Reserve.new(if has_room or not is_crowded { planned } else { [] }, link)
   idle_words = reserves.idle_words(planned, link)
-  var schedule = Schedule { is_crowded, has_room, reserve, idle_words, jobs: [] }
+  is_lone_and_long = planned is [only] and reads.cost(only.words, link.setup) > link.allowance
+  var schedule = Schedule { is_crowded, has_room, reserve, idle_words, is_lone_and_long, jobs: [] }
   for index, read in planned {
     can_retry = schedule.reserve.ever_admits(read.words)
     schedule.jobs.push(Job { cost: reads.cost(read.words, link.setup), can_retry })
@@ -139,11 +142,22 @@ pub fn Schedule.fill(
       @waiting.push(Timer { at: period_end(read.rate, served), read: attempt.read }, is_sooner)
       @release(tick, planned)
     }
+
+    // The next try has to begin a packet, or it couldn't be put off.
+    if @is_stuck() { return }
   }
 }
 
+// More discards in a row than come of a read's tries drifting through the controller's cycle.
+const patience = 64
+
+// Whether a lone read has shown that it's too slow if it begins when it can. From then on it begins
+// as late in a tick as it can, which ends it no later, and leaves less time for an update.
+pub fn Schedule.is_stuck(self) -> Bool { @is_lone_and_long and @discards >= patience }
+
 // Asks for a read to be made again, if there's room before the tick `until`.
 pub fn Schedule.retry(edit self, read: Size, until: Tick) {
+  @discards += 1
   edit job = @jobs[read]
 
   // The queue is searched in every tick, so it's no place for a read that would never leave it.
@@ -153,7 +167,10 @@ pub fn Schedule.retry(edit self, read: Size, until: Tick) {
   job.is_in_retries = true
 }
 
-pub fn Schedule.cancel_retry(edit self, read: Size) { @jobs[read].retry_until = 0 }
+pub fn Schedule.cancel_retry(edit self, read: Size) {
+  @jobs[read].retry_until = 0
+  if not @is_stuck() { @discards = 0 }
+}
 
 // Makes ready the reads whose periods have begun.
 fn Schedule.release(edit self, tick: Tick, planned: [Read]) {
