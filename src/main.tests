@@ -93,6 +93,40 @@ test "wide values share a read wherever the fast variables leave room for it" wi
   })
 }
 
+test "slower variables are read apart if their shared read would shut out a 1000 Hz one"
+    with scenarios {
+  with_tool(() => {
+    list = """
+      parts  0x400c  u32  1000
+      step   0x4010  u8   1000
+      c2     0x2008  i16  1000
+      c5     0x200e  i16  1000
+      c1     0x2006  i16  400
+      s2     0x103c  f32  400
+      s5     0x1048  f32  400
+
+      """
+    stdout = """
+        Hz  words  bursts    variables
+      1000      5  0x2004+3  c2 c5 c1
+      1000      4  0x400c+2  parts step
+       400      3  0x103c+1  s2
+       400      3  0x1048+1  s5
+
+      The reads need 11400 of the port's 12000 words a second.
+      That leaves little room, so samples may be missed.
+
+      """
+    expect run_command("plan -", input: list) == CommandResult { stdout }
+    expect misses_in(run_command("plot - --for 10s", input: list).stdout) == List.filled(7, 0)
+
+    // A value that's too long even alone costs a few samples, and doesn't excuse the other
+    // thousands.
+    with_long = run_command("plot - --for 10s", input: list + "base 0x1004 f64 1 0x1000").stdout
+    expect misses_in(with_long).sum() < 100
+  })
+}
+
 test "plan warns of a port that's nearly full" with scenarios {
   with_tool(() => {
     expect run_command("plan - --words 4", input: "a 0 u8 1000").stdout
