@@ -144,17 +144,24 @@ test "no sample is missed if the port has room and nothing is discarded" (
   }
 }
 
-// Whether the variables fit if each is read alone. Those above 500 Hz have their words in every
-// tick, and each of the others goes in what's left of two ticks, where a cut may cost a setup.
+fn each_alone(variables: [Variable], link: Link) -> List<Read> {
+  variables.flat_map(variable => plan.plan([variable], link))
+}
+
 fn fit_separately(variables: [Variable], link: Link) -> Bool {
-  alone = variables.flat_map(variable => plan.plan([variable], link))
+  fit_together(each_alone(variables, link), link)
+}
+
+// Whether these reads all fit. Those above 500 Hz have their words in every tick, and each of the
+// others goes in what's left of two ticks, where a cut may cost a setup.
+fn fit_together(planned: [Read], link: Link) -> Bool {
   var spare: Int = link.allowance, load = 0
-  for read in alone {
+  for read in planned {
     load += read.rate * reads.cost(read.words, link.setup)
     if read.rate > 500_000 { spare -= reads.cost(read.words, link.setup) }
   }
 
-  for read in alone.filter(read => read.rate <= 500_000) {
+  for read in planned.filter(read => read.rate <= 500_000) {
     halves = List.filled_by(read.words.size, cut => {
       max(reads.cost(read.words[..cut], link.setup), reads.cost(read.words[cut..], link.setup))
     })
@@ -192,6 +199,53 @@ test "a 1000 Hz variable is read in every tick, if separate reads would leave ro
     if variable.rate < 1_000_000 { continue }
     ticks = readings.filter(reading => reading.index == index).map(reading => Int(reading.tick))
     expect ticks == List.filled_by(120, tick => tick)
+  }
+}
+
+// Variables of one word that are near enough to share a read. A fast row is at 1000 Hz, but may end
+// with a slower one.
+type Row { gaps: Gaps, has_slower_end: Bool }
+type Gaps = List<SmallSetup> where it.size <= 2
+type Rows = List<Row> where 1 <= it.size <= 2
+
+fn Row.variables(self, first: Size, is_fast: Bool, slow_hertz: Int) -> List<Variable> {
+  List.filled_by(@gaps.size + 1 + Int(is_fast and @has_slower_end), at => {
+    word = first + at + @gaps.first_items(at).sum(gap => Int(gap))
+    hertz = if is_fast and at <= @gaps.size { 1000 } else { slow_hertz }
+    Variable { name: "v", address: 4 * word, kind: :u32, rate: 1000 * hertz, counter: none }
+  })
+}
+
+// The narrowest link that has room for the plan's 1000 Hz reads, and each other variable alone.
+fn link_for_slower_apart(variables: [Variable], setup: SmallSetup) -> Link {
+  for allowance in setup + 1..1000 {
+    link = Link { allowance, setup }
+    planned = plan.plan(variables, link)
+    slower = planned.filter(read => read.rate < 1_000_000).flat_map(read => read.members)
+    apart = each_alone(slower.map(member => member.variable), link)
+    if fit_together(planned.filter(read => read.rate == 1_000_000) + apart, link) { return link }
+  }
+
+  panic("these few variables fit in the widest link")
+}
+
+test "a 1000 Hz variable is read in every tick, if reading the slower ones apart leaves it room" (
+  fast: Rows,
+  slow: Rows,
+) {
+  for setup in 1..=3 {
+    for hertz in 250..=550 by 50 {
+      var variables = List<Variable>()
+      for at, row in fast + slow {
+        variables.append(row.variables(100 * at, at < fast.size, hertz))
+      }
+
+      (_, readings) = run(variables, link_for_slower_apart(variables, setup), 60, 0)
+      for index, variable in variables {
+        if variable.rate < 1_000_000 { continue }
+        expect periods_kept(readings, index, variable.rate).size == 60
+      }
+    }
   }
 }
 
