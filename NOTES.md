@@ -54,6 +54,10 @@ None.
   ones, and no slower variable lengthens a read above 500 Hz. They stay long if short ones would
   overload the port.
 - Values that are too long even alone share a read only if it shuts out no more than the first does.
+- If a 1000 Hz variable would still miss samples in the first second, with no value discarded, the
+  slower reads are taken apart, or those of them that are too long. That's done only if it saves
+  some of those samples and doesn't overload the port, and if either fewer are then missed in all
+  or each read fits between the fast ones.
 - Retries take turns with the room that's left over. In the second half of its period, a retry may
   go ahead of a read that's due later, unless the port is crowded. Such retries take at most
   half of the idle words.

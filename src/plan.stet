@@ -4,10 +4,12 @@
 // second, or starts its own if that's cheaper. A read stops growing at one tick's allowance, since
 // a longer one is likelier to meet an update, and keeps the others waiting. If that plan leaves the
 // fast reads no room, it plans again, and merges only what can go between them, or else nothing.
+// If a 1000 Hz variable would still lose samples, it tries taking just the slower reads apart.
 import ./debug_port { Link }
 import ./memory { Word }
-import ./rate { Rate, every_tick, one_hertz }
+import ./rate { Rate, every_tick, one_hertz, ticks_per_second }
 import ./read as reads { Member, Read }
+import ./rehearsal
 import ./reserve as reserves { Reserve, is_urgent }
 import ./watch_list { Variable }
 
@@ -23,7 +25,8 @@ type Draft { rate: Rate, shape: Shape, members: List<Size> }
 // likeliest to have the same rate as the next variable, so no others are worth trying.
 type Users { first: Size, latest: Size }
 
-type Merging = freely | beside(Reserve) | not_at_all
+// `sparingly` is like `beside`, but also counts the second setup of a read that's cut in two.
+type Merging = freely | beside(Reserve) | sparingly(Reserve) | not_at_all
 
 type Planner {
   link: Link,
@@ -38,7 +41,16 @@ pub fn plan(variables: [Variable], link: Link) -> List<Read> {
 
   cheapest = plan_by(:freely, variables, link)
   is_hopeless = load(cheapest, link) > link.allowance * every_tick
-  if is_hopeless or reserves.has_room(cheapest, link) { return cheapest }
+  if is_hopeless { return cheapest }
+  spare_the_fastest(shorten(cheapest, variables, link), variables, link)
+}
+
+// Plans all of the variables again, if the cheapest plan leaves the fast reads no room.
+fn shorten(take cheapest: List<Read>, variables: [Variable], link: Link) -> List<Read> {
+  proved require every read in cheapest { read.is_for(variables) }
+  claim every read in result { read.is_for(variables) }
+
+  if reserves.has_room(cheapest, link) { return cheapest }
 
   urgent = plan_by(:freely, variables.filter(variable => is_urgent(variable.rate)), link)
   reserve = Reserve.new(urgent, link)
@@ -52,10 +64,57 @@ pub fn plan(variables: [Variable], link: Link) -> List<Read> {
   cheapest
 }
 
+// Takes slower reads apart, if that saves samples of a 1000 Hz variable and the port has room. Once
+// any read is too long, sums can't tell what a plan loses, so each is rehearsed for a second.
+fn spare_the_fastest(take planned: List<Read>, variables: [Variable], link: Link) -> List<Read> {
+  proved require every read in planned { read.is_for(variables) }
+  claim every read in result { read.is_for(variables) }
+
+  if not may_shut_out_the_fastest(planned, link) { return planned }
+  before = rehearsal.misses(planned, variables, link, ticks_per_second)
+  var best = planned, fewest = before.fastest
+  for slowest_kept in [every_other_tick + 1, every_tick] {
+    kept = planned.filter(read => read.rate >= slowest_kept)
+    others = planned.filter(read => read.rate < slowest_kept).flat_map(read => read.members)
+    for merging in [Merging.sparingly(Reserve.new(kept, link)), :not_at_all] {
+      if fewest == 0 { return best }
+      shorter = kept + plan_some(others.map(member => member.index), merging, variables, link)
+      if reserves.idle_words(shorter, link) < 0 { continue }
+      after = rehearsal.misses(shorter, variables, link, ticks_per_second)
+      if after.fastest < fewest
+          and (after.total < before.total or reserves.has_room(shorter, link)) {
+        (best, fewest) = (shorter, after.fastest)
+      }
+    }
+  }
+
+  best
+}
+
+// Whether there's a slower read to take apart, and a 1000 Hz one that isn't sure of its ticks.
+fn may_shut_out_the_fastest(planned: [Read], link: Link) -> Bool {
+  (reserve, slower) = (Reserve.new(planned, link), planned.filter(read => read.rate < every_tick))
+  slower.size < planned.size
+    and slower.any(read => read.members.size > 1)
+    and not (reserves.has_room(planned, link)
+      and slower.all(read => reserve.ever_admits(read.words)))
+}
+
 fn plan_by(merging: Merging, variables: [Variable], link: Link) -> List<Read> {
   claim every read in result { read.is_for(variables) }
 
-  var order = List.filled_by(variables.size, index => Size(index))
+  plan_some(List.filled_by(variables.size, index => Size(index)), merging, variables, link)
+}
+
+// Plans the variables that have these places in the watch list.
+fn plan_some(
+  take order: List<Size>,
+  merging: Merging,
+  variables: [Variable],
+  link: Link,
+) -> List<Read> {
+  claim every read in result { read.is_for(variables) }
+
   var planner = Planner { link, merging }
   order.sort_by(index => (-variables[index].rate, variables[index].address))
   for index in order { planner.add(index, variables[index]) }
@@ -131,13 +190,31 @@ fn Planner.add(edit self, index: Size, variable: Variable) {
 
 // `alone` is the variable's own shape, and `grown` is the draft's with the variable in it.
 fn Planner.may_merge(self, draft: Draft, variable: Variable, alone: Shape, grown: Shape) -> Bool {
-  :beside(reserve) = @merging else return @merging is :freely
+  match @merging {
+    :freely => true
+    :not_at_all => false
 
-  // A slower variable that lengthened an urgent read would take room from every tick.
-  if is_urgent(draft.rate) {
-    return is_urgent(variable.rate) or grown.cost == draft.shape.cost
+    // A slower variable that lengthened an urgent read would take room from every tick.
+    :beside(_) if is_urgent(draft.rate) =>
+      is_urgent(variable.rate) or grown.cost == draft.shape.cost
+    :beside(reserve) => @goes_between(reserve, draft, variable, alone, grown)
+    :sparingly(reserve) => {
+      added = reserve.cost_after(grown.words(@link)) - reserve.cost_after(draft.shape.words(@link))
+      added * draft.rate <= reserve.cost_after(alone.words(@link)) * variable.rate
+        and @goes_between(reserve, draft, variable, alone, grown)
+    }
   }
+}
 
+// Whether the grown read shuts out no more of the fast ones than the draft did.
+fn Planner.goes_between(
+  self,
+  reserve: Reserve,
+  draft: Draft,
+  variable: Variable,
+  alone: Shape,
+  grown: Shape,
+) -> Bool {
   shut_out = reserve.shut_out_by(grown.words(@link))
   if shut_out > reserve.shut_out_by(draft.shape.words(@link)) { return false }
 

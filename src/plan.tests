@@ -80,6 +80,20 @@ test "variables are read alone if only that leaves room" {
   expect merged_beside(two_fast, list) == ["a", "b", "c", "d"]
 }
 
+// The slower variable has to share a 1000 Hz read, or the port would be overloaded.
+const nine_fast_words =
+  "f 400 u32 1000\nf 404 u32 1000\nf 800 u32 1000\nf 804 u32 1000\nf 808 u32 400\n"
+
+test "only the slower reads that shut out a 1000 Hz one are taken apart" {
+  list = "a 0 u32 400\nb 12 u32 400\nc 40 u8 150\nd 41 u8 150"
+  expect merged_beside(nine_fast_words, list) == ["ff", "fff", "a", "b", "cd"]
+}
+
+test "a read above 500 Hz is taken apart too, if it shuts out a 1000 Hz one" {
+  list = "f 400 u32 1000\nf 800 u32 1000\nf 804 u32 1000\na 0 u32 520\nb 12 u32 520\nc 24 u32 520"
+  expect merged_beside("", list) == ["ff", "a", "b", "c"]
+}
+
 test "every variable is in one read, and merging never costs more" (
   wishes: Wishes,
   payload: SmallAllowance,

@@ -1,6 +1,7 @@
-// Tries a watch list on a controller that never updates, to see what the schedule alone would lose.
+// Tries a plan on a controller that never updates, to see what the schedule alone would lose.
 import ./debug_port { Burst, DebugPort, Link }
-import ./rate { Tick, period_at, ticks_per_second }
+import ./rate { Tick, every_tick, period_at, ticks_per_second }
+import ./read { Read }
 import ./sampler { Reading, Sampler }
 import ./tally { Tally }
 import ./watch_list { Variable }
@@ -17,9 +18,14 @@ Still is DebugPort {
   }
 }
 
-// Whether a run of this length would miss a sample, even with no value discarded.
-pub fn misses_any(variables: [Variable], link: Link, length: Tick) -> Bool {
-  var sampler = Sampler.new(variables, link), readings = List<Reading>()
+// Samples that were missed, in all and by the 1000 Hz variables.
+pub data Misses { total: Int, fastest: Int }
+
+// Returns what a run of this length would miss, even with no value discarded.
+pub fn misses(planned: [Read], variables: [Variable], link: Link, length: Tick) -> Misses {
+  proved require every read in planned { read.is_for(variables) }
+
+  var sampler = Sampler.following(planned, variables, link), readings = List<Reading>()
   var tallies = variables.map(variable => Tally.new(variable.rate))
   with DebugPort = Still {} {
     for _ in 0..length {
@@ -33,5 +39,8 @@ pub fn misses_any(variables: [Variable], link: Link, length: Tick) -> Bool {
     }
   }
 
-  tallies.any(tally => tally.missed(length) > 0)
+  Misses {
+    total: tallies.sum(tally => tally.missed(length)),
+    fastest: tallies.sum(tally => if tally.rate == every_tick { tally.missed(length) } else { 0 }),
+  }
 }

@@ -66,7 +66,7 @@ pub fn plan_table(variables: [Variable], link: Link, judged: Tick) -> Text {
     warnings.push("Too long to go between the faster reads, so samples may be missed: {names}")
   }
 
-  if warnings.is_empty() and rehearsal.misses_any(variables, link, judged) {
+  if warnings.is_empty() and rehearsal.misses(planned, variables, link, judged).total > 0 {
     warnings.push("Some reads don't fit in their own periods, so samples may be missed.")
   }
 

@@ -71,8 +71,13 @@ pub fn Reserve.ever_admits(self, words: [Word]) -> Bool {
 
 // Returns a read's cost, with the setup that it repeats if it's too long to follow the urgent ones.
 pub fn Reserve.cost_of(self, read: Read) -> Size {
-  cut = if is_urgent(read.rate) { 0 } else { reads.fitting(read.words, @room(), @link.setup) }
-  reads.cost(read.words[..cut], @link.setup) + reads.cost(read.words[cut..], @link.setup)
+  if is_urgent(read.rate) { reads.cost(read.words, @link.setup) } else { @cost_after(read.words) }
+}
+
+// Returns the cost of these words, if they start straight after the urgent reads.
+pub fn Reserve.cost_after(self, words: [Word]) -> Size {
+  cut = reads.fitting(words, @room(), @link.setup)
+  reads.cost(words[..cut], @link.setup) + reads.cost(words[cut..], @link.setup)
 }
 
 // Returns the words that the reads leave unused in a thousand seconds, before any retry. It's

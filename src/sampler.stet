@@ -50,7 +50,14 @@ pub fn Sampler.new(variables: [Variable], link: Link) -> Sampler {
   claim result.packet.link == link
   claim result.variables == variables and result.now == 0 and result.given.is_empty()
 
-  planned = plan.plan(variables, link)
+  Sampler.following(plan.plan(variables, link), variables, link)
+}
+
+pub fn Sampler.following(take planned: List<Read>, variables: [Variable], link: Link) -> Sampler {
+  proved require every read in planned { read.is_for(variables) }
+  claim result.packet.link == link
+  claim result.variables == variables and result.now == 0 and result.given.is_empty()
+
   Sampler {
     packet: Packet.new(link),
     schedule: Schedule.new(planned, link),
