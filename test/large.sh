@@ -49,3 +49,26 @@ echo 'step 0x4010 u8 100' | "$PROGRAM" plot - --for 1h --width 10000 --grid 1ms 
 test "$(grep '^└' out | grep -o '┴' | wc -l)" -eq 10000
 "$PROGRAM" plot everything --words 1000 --for 1s --window 87600h --width 2 --grid 1ms > out
 test "$(grep -cF '└┴·┘' out)" = 16384
+
+# With nothing else to warn of, `plan` rehearses 10 s of every word of memory.
+"$PROGRAM" plan everything --words 1000 > out
+tail -n 1 out | grep -q 'words a second.$'
+
+# Two slow variables are read apart for the sake of the fast ones, however many others there are.
+cat > tight << END
+parts 0x400c u32 1000
+step  0x4010 u8  1000
+c2    0x2008 i16 1000
+c5    0x200e i16 1000
+c1    0x2006 i16 400
+s2    0x103c f32 400
+s5    0x1048 f32 400
+END
+sed 's/ 50$/ 0.001/' everything | cat tight - | "$PROGRAM" plot - --for 1m --width 8 > out
+test "$(grep -cE '^(parts|step|c2|c5) +1000 +1000 +60000 +0 +0$' out)" = 4
+
+# Here a wide value begins at every word, and its counter never moves. The tasks change 35 words in
+# four blocks, so 39 values have one of them.
+awk 'BEGIN { for (at = 0; at < 65532; at += 4) print "v" at, at, "u64", 10, 0 }' > unguarded
+"$PROGRAM" plot unguarded --words 1000 --for 4s --width 8 --height 1 > out
+test "$(tail -n 1 out | grep '^Changed while' | tr ' ' '\n' | grep -cE '^v[0-9]+$')" = 39
