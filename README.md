@@ -148,8 +148,10 @@ With the default setup, an aligned 64-bit value needs the fast reads to leave 6 
 value fits beside two of those, and none fits beside three.
 
 No room is kept for variables at 500 Hz or less. So on a narrow port, a read that takes several
-ticks can cost one of those a sample too. `plan` names such a read if that's at 500 Hz, and
-otherwise says only that some reads don't fit.
+ticks can cost one of those a sample too. `plan` names the long read if the other is at
+500 Hz, and for a slower one says only that some reads don't fit.
+
+A variable that's watched alone gets samples on any port that could read it between two updates.
 
 `scope` exits with 0 even if samples were missed, with 1 if a trigger never fired, with 2 for a bad
 option or watch list or for a terminal that's missing or fails, and with 3 if its output couldn't be
@@ -200,8 +202,13 @@ These rules are proved, though it isn't proved that the program never stops with
   between the reads at 500 Hz or more. They're in the plan's order.
 - **The line under a chart** has a gap just where a sample was missed. Each column of the chart has
   the lowest and highest values of its own periods. Telling which values are finite is only tested.
-- **The time axis** starts at the first tick that hasn't scrolled off the chart. Every miss whose
-  period starts between its two times has a gap.
+- **The part of a live chart that's shown** has the present in it, and as many characters as fit in
+  its frame, or else one. If any older ones are left out, the present is in its last.
+- **The time axis** starts at the first tick that hasn't scrolled off the part that's shown. Every
+  miss whose period starts between its two times has a gap in that part.
+- **A variable is marked as torn** just if two successive samples of it were recorded with different
+  bytes and the same count. Taking those from a read, for just the values that lie in more than one
+  word, is only tested.
 - **A trigger** fires at the first place where its variable's kept samples call for it, and nowhere
   else. It finds the last earlier sample that didn't meet the condition, and the misses between.
   Until it fires, it counts every sample as one that met the condition or didn't. Comparing a value
@@ -223,8 +230,8 @@ These rules all leave out the same three jobs, which are only tested:
 - **Reading what you ask for:** the watch list, the options and the trigger's condition.
 - **Getting the samples:** that every variable is in the plan, that its reads are made, and how many
   samples it loses. What's proved is that a loss is counted and marked.
-- **Putting the output together:** drawing the traces and scales, handing each chart its gaps and
-  notches, placing the `^`, and printing each number, time and warning in the right place.
+- **Putting the output together:** drawing the traces and scales, handing each chart its part,
+  gaps and notches, placing the `^`, and printing each number, time and warning in the right place.
 
 Checked as it runs, where a failure would stop the program:
 - Each planned read has all of its variables' words, between two looks at their counter.
@@ -244,8 +251,14 @@ Only tested, on generated watch lists and ports:
   sample is missed. However slow the port is, every variable keeps getting its turn.
 - Unless the port is crowded, a period goes unread only if none of its ticks had the idle words for
   the whole read.
-- `plan` prints just the warnings that its own table calls for.
-- A 1000 Hz variable is read in every tick, if the variables would all fit when read separately.
+- `plan` prints just the warnings that its own table calls for. If there are none, it says that some
+  reads don't fit just if `plot` then misses a sample with no value discarded.
+- A 1000 Hz variable is read in every tick, if the variables would all fit when read separately, or
+  if the slower ones would beside the plan's 1000 Hz reads.
+- A lone value of the controller gets a sample within a second, at 10 to 1000 Hz, if its port could
+  read it in the shortest time between two updates.
+- The summary calls torn just the variables that a plain model does, and never one whose counter is
+  the right one.
 - On a port with time to spare, a discarded value that fits between the fast reads is read again
   before its period ends, even while slower ones are waiting.
 - However busy the port is, a discarded value is given up on only if no later tick of its period had
@@ -254,7 +267,7 @@ Only tested, on generated watch lists and ports:
 
 Reading watch lists, the live screen and the exit codes are tested too. That screen is tried with
 one list, on 0 to 100 columns and 0 to 30 rows. Each line has to show its own numbers, whole, and
-all of them that fit.
+all of them that fit. Each chart has to be the part of the summary's that reaches the present.
 
 An hour of examples/arm.watch takes about 2 seconds and 2 MB. Memory grows with the number of
 variables and the width of the charts, and not with the length of the run or a trigger's hold.
