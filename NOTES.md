@@ -106,6 +106,6 @@ None.
   when it fires. On a screen that's too low for them, it's cut off like the time axis.
 - If q ends a run before its trigger has fired, the exit code is 1. If the summary can't be written,
   it's 3, fired or not.
-- A notch takes the place of a `─` or a `·`, but never of a gap or a `!`, and isn't moved aside or given
-  a line of its own.
+- A notch takes the place of a `─` or a `·`, but never of a gap or a `!`, and isn't moved aside or
+  given a line of its own.
 - The live screen has notches only for times that have passed, as if the run ended with that frame.

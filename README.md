@@ -139,9 +139,10 @@ A tick is 1 ms. The port carries `--words` words in each (12 by default), and st
 
 A read is never interrupted, so a slower one has to go between the fast reads, which are those above
 500 Hz. It can have what they leave of one tick and of the next, and variables are merged only as
-far as fits there, if the port has the words to read them apart. **A value that doesn't fit even alone may lose samples,** however idle the port
-is. It's still read once in each period, which can cost the fast variables a sample, and if it's
-discarded it's read again only if some of them skip a tick.
+far as fits there, if the port has the words to read them apart. **A value that doesn't fit even
+alone may lose samples,** however idle the port is. It's still read once in each period, which can
+cost the fast variables a sample, and if it's discarded it's read again only if some of them skip a
+tick.
 
 With the default setup, an aligned 64-bit value needs the fast reads to leave 6 words of a tick, or
 5 if it's next to its counter. A fast variable of one word takes 3. So on the default port, any such
