@@ -6,8 +6,8 @@ None.
 ## Rules that must always hold
 1. The controller is never paused or written to. It does just what it would do unwatched.
 2. The port's allowance is never exceeded, in any tick.
-3. I'm never shown a value that was caught halfway through an update. If its counter changed
-   during the read, it's discarded.
+3. If my list names the right counter, I'm never shown a value that was caught halfway through an
+   update. If its counter changed during the read, it's discarded.
 4. Every sample that I asked for and didn't get shows as a gap. Nothing is made up to fill it.
 5. The rate that's reported is the rate that I really got.
 6. If the port has room to spare, I lose samples only to updates. If it hasn't, every variable still
@@ -17,7 +17,7 @@ None.
 8. Merging my variables into one read never shuts out a 1000 Hz variable that separate reads would
    have left room for.
 9. A number on the screen is never just a part of the true number.
-10. `plan` names every variable whose read is too long, and no other.
+10. `plan` names every variable whose read is below 500 Hz and too long, and no other.
 11. Every missed sample whose period starts between the two times on the axis has a gap.
 12. The trigger fires at the first place where my kept samples call for it, and nowhere else.
 13. Each value that's given for the trigger's time is from that time's own period, however the read
@@ -74,8 +74,10 @@ None.
 - A read isn't interrupted once it has begun. So a long read or a retry can cost a very fast
   variable a sample: above about half of the port's capacity, or at any load if it's too long to go
   between that variable's reads.
-- When the port is too slow, the fastest variables lose samples first. But if the reads need no more
-  words than it has, and each fits between the fast ones, the 1000 Hz variables lose none.
+- On a crowded port, the schedule favors the slower reads, though any variable may take the loss.
+  The 1000 Hz reads go first instead if the port has the words for every read, counting the setups
+  that cut reads repeat, and none shuts out a read above 750 Hz. `plan`'s count leaves those setups
+  out, so it doesn't tell which applies.
 - A period that's still open when the run ends isn't missed. The achieved rate is over the periods
   that have ended or have a sample, and is `-` if there are none.
 - A sample is drawn across its own period, and never held over a missed one.
@@ -84,7 +86,7 @@ None.
   misses there. Live or not, the left end of the time axis is when the leftmost column begins,
   rounded up to a millisecond.
 - Each chart's scale fits the values that it shows. A NaN or an infinity counts as kept, and is
-  marked under the chart instead of being plotted.
+  marked under the chart instead of being plotted, unless a gap is there.
 - An integer is shown exactly, and a float is rounded to six significant digits.
 - The same watch list, port, length, window, trigger and seed give the same summary, live or not.
 - A live chart that's too wide keeps both sides of its frame, and the screen's last column stays

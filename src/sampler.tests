@@ -307,7 +307,7 @@ test "a short read isn't held up by a long one that's waiting for a fresh tick" 
   expect kept_in_a_second(list, 12, 0) == [800, 100, 100, 10]
 }
 
-test "on a crowded port the fastest variables lose samples, in equal shares" {
+test "1000 Hz variables that overload a port lose equal shares, and leave much slower ones theirs" {
   list = "a 0 u32 1000\nb 40 u32 1000\nc 80 u32 1000\nd 120 u32 50\ne 160 u32 2"
   expect kept_in_a_second(list, 3, 0) == [316, 316, 316, 50, 2]
 }

@@ -180,7 +180,7 @@ fn Schedule.release(edit self, tick: Tick, planned: [Read]) {
     end = period_end(planned[read].rate, start)
 
     // On a crowded port, every read runs late by about the same time. Aiming for the middle of the
-    // period gives slow ones the slack to land in it anyway, so it's the fastest that lose samples.
+    // period gives slow ones some slack to land in it anyway, though they may still take the loss.
     deadline = if @is_crowded { (start + end) / 2 } else { end }
     is_first = @has_room and planned[read].rate == every_tick
     @ready_words += @jobs[read].cost
