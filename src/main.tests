@@ -127,6 +127,34 @@ test "slower variables are read apart if their shared read would shut out a 1000
   })
 }
 
+test "plan leaves out the setups that neighbors share, so too many words may miss nothing"
+    with scenarios {
+  with_tool(() => {
+    list = """
+      s0 0x1034 f32 1000
+      s1 0x1038 f32 900
+      s2 0x103c f32 800
+      s3 0x1040 f32 700
+      s4 0x1044 f32 650
+
+      """
+    stdout = """
+        Hz  words  bursts    variables
+      1000      3  0x1034+1  s0
+       900      3  0x1038+1  s1
+       800      3  0x103c+1  s2
+       700      3  0x1040+1  s3
+       650      3  0x1044+1  s4
+
+      The reads need 12150 of the port's 12000 words a second.
+      That's too many, so samples will be missed.
+
+      """
+    expect run_command("plan -", input: list) == CommandResult { stdout }
+    expect misses_in(run_command("plot - --for 10s", input: list).stdout) == List.filled(5, 0)
+  })
+}
+
 test "plan warns of a port that's nearly full" with scenarios {
   with_tool(() => {
     expect run_command("plan - --words 4", input: "a 0 u8 1000").stdout
@@ -351,6 +379,50 @@ test "plot reports the rate that each variable got" with scenarios {
   })
 }
 
+test "on an overloaded port, the slowest variable can take all of the loss" with scenarios {
+  with_tool(() => {
+    list = """
+      a 0x1034 f32 1000
+      b 0x2004 i16 1000
+      c 0x4010 u8 1000
+      d 0x1048 f32 800
+      e 0x3004 u32 400
+
+      """
+    stdout = """
+      a = 0.530369  (1000 of 1000 Hz)
+      │⠳⣄⣀⣠⠴⠋⠉⠉⠉⠉│ -226.874 to 29.8153
+      └──────────┘
+      b = -67  (1000 of 1000 Hz)
+      │⢦⣠⠤⠖⠛⠳⠴⠒⠒⠒│ -3443 to 2489
+      └──────────┘
+      c = 1  (1000 of 1000 Hz)
+      │⣀⣀⣀⣀⣀⡏⠉⠉⠉⠉│ 0 to 1
+      └──────────┘
+      d = 0.247506  (800 of 800 Hz)
+      │⠳⣄⣀⣠⠴⠋⠉⠉⠉⠉│ -105.875 to 13.9138
+      └──────────┘
+      e = 3446180288  (200 of 400 Hz)
+      │⣿⣿⣿⣿⡿⢿⢿⢻⢿⢶│ 35547766 to 4250657654
+      └          ┘
+      0s        1s
+      {report.legend}
+
+      variable  wanted Hz  achieved Hz  kept  missed  discarded
+      a              1000         1000  1000       0          0
+      b              1000         1000  1000       0          0
+      c              1000         1000  1000       0          0
+      d               800          800   800       0          0
+      e               400          200   200     200          0
+
+      In 1000 ticks, the port carried 12000 of the 12000 words that it allows.
+
+      """
+    arguments = "plot - --for 1s --width 10 --height 1"
+    expect run_command(arguments, input: list) == CommandResult { stdout }
+  })
+}
+
 test "a lone variable at 1 Hz gets every sample on the narrowest port" with scenarios {
   with_tool(() => {
     stdout = """
@@ -384,9 +456,24 @@ test "each angle alone gets every sample on a port with a long setup" with scena
 
 test "a lone value gets its samples even if its read has to begin late in a tick" with scenarios {
   with_tool(() => {
+    stdout = """
+      current = -50  (1 of 1 Hz)
+      │⣀⣀⠏⠉⣆⣀⠏⠉⠉⠉│ -3122 to 306
+      └──────────┘
+      0s        5s
+      {report.legend}
+
+      variable  wanted Hz  achieved Hz  kept  missed  discarded
+      current           1            1     5       0        118
+
+      In 5000 ticks, the port carried 920 of the 25000 words that it allows.
+
+      """
+
     // From the start of a tick, this read takes longer than the drives' cycle.
-    list = "current 0x2004 i16 1 0x2000"
-    expect misses_in(run_command("plot - --words 5 --for 5s", input: list).stdout) == [0]
+    arguments = "plot - --words 5 --for 5s --width 10 --height 1"
+    expect run_command(arguments, input: "current 0x2004 i16 1 0x2000\n")
+      == CommandResult { stdout }
   })
 }
 
@@ -953,6 +1040,49 @@ test "a notch never covers the gap of a missed sample" with scenarios {
   })
 }
 
+test "a notch never covers the sign of a value that isn't finite" with scenarios {
+  with_tool(() => {
+    stdout = """
+      x = 3.63629e-38  (1000 of 1000 Hz)
+      │⣀⣀⣀⣀⣀⣠⢤⠴⠾⠾⠿⠿⠾⠦⣤⢤⣤⣤⣀⣀│ 4.5885e-40 to 4.02455e-37
+      └!!───┴────┴────┴────┘
+      0s               200ms
+      {report.legend}
+      ┴ every 50ms, counted from 0s
+
+      variable  wanted Hz  achieved Hz  kept  missed  discarded
+      x              1000         1000   200       0          0
+
+      In 200 ticks, the port carried 600 of the 2400 words that it allows.
+
+      """
+    arguments = "plot - --for 200ms --width 20 --height 1 --grid 50ms"
+    expect run_command(arguments, input: "x 0x2004 f32 1000\n") == CommandResult { stdout }
+  })
+}
+
+test "a grid lacks the notches that fall on gaps" with scenarios {
+  with_tool(() => {
+    stdout = """
+      base = 29.4078  (833.333 of 1000 Hz)
+      │⠉⠉⠈⠉⠉⠉⠉⠉⠉⠉⠉⠉⠉⠁⠉⠁⠉⠁⠒⠂⠒⠂⠒⠂⠤⠄⠤⠄⣀⡀│ 29.4078 to 30
+      └┴─ ──┴────┴── ─ ─ ─ ┴ ─ ─ ─ ─ ┘
+      0s                          60ms
+      {report.legend}
+      ┴ every 10ms, counted from 0s
+
+      variable  wanted Hz  achieved Hz  kept  missed  discarded
+      base           1000      833.333    50      10         10
+
+      In 60 ticks, the port carried 480 of the 720 words that it allows.
+
+      """
+    arguments = "plot - --for 60ms --width 30 --height 1 --grid 10ms"
+    expect run_command(arguments, input: "base 0x1004 f64 1000 0x1000\n")
+      == CommandResult { stdout }
+  })
+}
+
 test "--grid takes the same times as --for" with scenarios {
   with_tool(() => {
     for step in ["0s", "1500us", "87601h"] {
@@ -993,6 +1123,32 @@ test "a torn value that fires a trigger is pointed out, if its counter stood sti
       """
     arguments = "plot - --words 3 --trigger up>23000000000 --width 20 --height 1"
     expect run_command(arguments, input: "up 0x4004 u64 250 0x10\n") == CommandResult { stdout }
+  })
+}
+
+test "the torn values are named last, even if the trigger never fires" with scenarios {
+  with_tool(() => {
+    stdout = """
+      up = 983054000  (100 of 100 Hz)
+      │⣀⣀⣀⡤⠤⠤⠤⠤⠤⠤⠒⠒⠒⠒⠒⠒⠊⠉⠉⠉│ 0 to 983054000
+      └┴────┴────┴────┴────┘
+      0s                  1s
+      {report.legend}
+      ┴ every 250ms, counted from 0s
+
+      variable  wanted Hz  achieved Hz  kept  missed  discarded
+      up              100          100   100       0          0
+
+      In 1000 ticks, the port carried 1000 of the 12000 words that it allows.
+
+      No trigger. Samples of up: 0 met it, 100 didn't, 0 missed.
+
+      Changed while its counter didn't, so it may be torn: up
+
+      """
+    arguments = "plot - --for 1s --width 20 --height 1 --trigger up<0 --grid 250ms"
+    expect run_command(arguments, input: "up 0x4004 u64 100 0x10\n")
+      == CommandResult { exit_code: 1, stdout }
   })
 }
 
@@ -1041,6 +1197,41 @@ test "only wide values that changed while their counters didn't are called torn"
   })
 }
 
+test "the map lists the controller's variables" with scenarios {
+  with_tool(() => {
+    stdout = """
+      # name       address  type  hertz  counter
+      angle[0]     0x1004   f64   50     0x1000   # degrees
+      angle[1]     0x100c   f64   50     0x1000   # degrees
+      angle[2]     0x1014   f64   50     0x1000   # degrees
+      angle[3]     0x101c   f64   50     0x1000   # degrees
+      angle[4]     0x1024   f64   50     0x1000   # degrees
+      angle[5]     0x102c   f64   50     0x1000   # degrees
+      speed[0]     0x1034   f32   50              # degrees a second
+      speed[1]     0x1038   f32   50              # degrees a second
+      speed[2]     0x103c   f32   50              # degrees a second
+      speed[3]     0x1040   f32   50              # degrees a second
+      speed[4]     0x1044   f32   50              # degrees a second
+      speed[5]     0x1048   f32   50              # degrees a second
+      current[0]   0x2004   i16   50              # milliamps
+      current[1]   0x2006   i16   50              # milliamps
+      current[2]   0x2008   i16   50              # milliamps
+      current[3]   0x200a   i16   50              # milliamps
+      current[4]   0x200c   i16   50              # milliamps
+      current[5]   0x200e   i16   50              # milliamps
+      position[0]  0x3004   f64   50     0x3000   # millimeters
+      position[1]  0x300c   f64   50     0x3000   # millimeters
+      position[2]  0x3014   f64   50     0x3000   # millimeters
+      uptime       0x4004   u64   50     0x4000   # nanoseconds
+      parts        0x400c   u32   50              # parts placed
+      step         0x4010   u8    50              # the move that's being made
+      gripper      0x4011   u8    50              # 1 if it's closed
+
+      """
+    expect run_command("map") == CommandResult { stdout }
+  })
+}
+
 test "the map is a watch list" with scenarios {
   with_tool(() => {
     map = run_command("map").stdout
@@ -1084,6 +1275,16 @@ test "a lone carriage return ends a line of a watch list, and its comment" with 
       == refusal(
         "scope: line 3: the type has to be u8, i8, u16, i16, u32, i32, f32, u64, i64 or f64"
       )
+  })
+}
+
+test "a watch list may begin with a byte-order mark, and its lines keep their numbers"
+    with scenarios {
+  with_tool(() => {
+    write_file("list.watch", "\u{feff}# Two halves\nlow 0x2004 i16 50\nacross 0x2007 i16 50\n")
+    expect run_command("plan list.watch") == refusal(
+      "scope: line 3: the value lies in more than one word, so it needs its update counter's address"
+    )
   })
 }
 
