@@ -3,17 +3,16 @@
 // It takes the variables fastest first. Each joins the nearby read where it adds the fewest words a
 // second, or starts its own if that's cheaper. A read stops growing at one tick's allowance, since
 // a longer one is likelier to meet an update, and keeps the others waiting. If that plan leaves the
-// fast reads no room, it plans again, and merges only what can go between them, or else nothing.
-// If a 1000 Hz variable would still lose samples, it tries taking just the slower reads apart.
+// urgent reads no room, it plans again, and merges only what can go between them, or else nothing.
+// If a nonstop variable would still lose samples, it tries taking just the slower reads apart.
 import ./debug_port { Link }
 import ./memory { Word }
 import ./rate { Rate, every_tick, one_hertz, ticks_per_second }
 import ./read as reads { Member, Read }
 import ./rehearsal
-import ./reserve as reserves { Reserve, is_urgent }
+import ./reserve as reserves { Reserve }
+import ./urgency { is_frequent, is_nonstop, is_urgent }
 import ./watch_list { Variable }
-
-const every_other_tick = every_tick / 2
 
 // What a read fetches. `data` is in ascending order, and has only the words that hold variables.
 type Shape { counter: Word?, data: List<Word>, cost: Size }
@@ -42,10 +41,10 @@ pub fn plan(variables: [Variable], link: Link) -> List<Read> {
   cheapest = plan_by(:freely, variables, link)
   is_hopeless = load(cheapest, link) > link.allowance * every_tick
   if is_hopeless { return cheapest }
-  spare_the_fastest(shorten(cheapest, variables, link), variables, link)
+  spare_the_nonstop(shorten(cheapest, variables, link), variables, link)
 }
 
-// Plans all of the variables again, if the cheapest plan leaves the fast reads no room.
+// Plans all of the variables again, if the cheapest plan leaves the urgent reads no room.
 fn shorten(take cheapest: List<Read>, variables: [Variable], link: Link) -> List<Read> {
   proved require every read in cheapest { read.is_for(variables) }
   claim every read in result { read.is_for(variables) }
@@ -64,26 +63,26 @@ fn shorten(take cheapest: List<Read>, variables: [Variable], link: Link) -> List
   cheapest
 }
 
-// Takes slower reads apart, if that saves samples of a 1000 Hz variable and the port has room. Once
+// Takes slower reads apart, if that saves samples of a nonstop variable and the port has room. Once
 // any read is too long, sums can't tell what a plan loses, so each is rehearsed for a second.
-fn spare_the_fastest(take planned: List<Read>, variables: [Variable], link: Link) -> List<Read> {
+fn spare_the_nonstop(take planned: List<Read>, variables: [Variable], link: Link) -> List<Read> {
   proved require every read in planned { read.is_for(variables) }
   claim every read in result { read.is_for(variables) }
 
-  if not may_shut_out_the_fastest(planned, link) { return planned }
+  if not may_shut_out_nonstop(planned, link) { return planned }
   before = rehearsal.misses(planned, variables, link, ticks_per_second)
-  var best = planned, fewest = before.fastest
-  for slowest_kept in [every_other_tick + 1, every_tick] {
-    kept = planned.filter(read => read.rate >= slowest_kept)
-    others = planned.filter(read => read.rate < slowest_kept).flat_map(read => read.members)
+  var best = planned, fewest = before.nonstop
+  for is_kept in [is_urgent, is_nonstop] {
+    kept = planned.filter(read => is_kept(read.rate))
+    others = planned.filter(read => not is_kept(read.rate)).flat_map(read => read.members)
     for merging in [Merging.sparingly(Reserve.new(kept, link)), :not_at_all] {
       if fewest == 0 { return best }
       shorter = kept + plan_some(others.map(member => member.index), merging, variables, link)
       if reserves.idle_words(shorter, link) < 0 { continue }
       after = rehearsal.misses(shorter, variables, link, ticks_per_second)
-      if after.fastest < fewest
+      if after.nonstop < fewest
           and (after.total < before.total or reserves.has_room(shorter, link)) {
-        (best, fewest) = (shorter, after.fastest)
+        (best, fewest) = (shorter, after.nonstop)
       }
     }
   }
@@ -91,9 +90,10 @@ fn spare_the_fastest(take planned: List<Read>, variables: [Variable], link: Link
   best
 }
 
-// Whether there's a slower read to take apart, and a 1000 Hz one that isn't sure of its ticks.
-fn may_shut_out_the_fastest(planned: [Read], link: Link) -> Bool {
-  (reserve, slower) = (Reserve.new(planned, link), planned.filter(read => read.rate < every_tick))
+// Whether there's a slower read to take apart, and a nonstop one that isn't sure of its ticks.
+fn may_shut_out_nonstop(planned: [Read], link: Link) -> Bool {
+  (reserve, slower) =
+    (Reserve.new(planned, link), planned.filter(read => not is_nonstop(read.rate)))
   slower.size < planned.size
     and slower.any(read => read.members.size > 1)
     and not (reserves.has_room(planned, link)
@@ -152,13 +152,13 @@ pub fn too_long(planned: [Read], link: Link) -> List<Text> {
     .filter(read => is_too_long(read, planned, link))
     .flat_map(read => read.members.map(member => member.variable.name))
 
-  faster = planned.filter(read => read.rate >= every_other_tick)
-  if faster.is_empty() { return [] }
-  room = link.allowance - faster.sum(read => reads.cost(read.words, link.setup))
+  frequent = planned.filter(read => is_frequent(read.rate))
+  if frequent.is_empty() { return [] }
+  room = link.allowance - frequent.sum(read => reads.cost(read.words, link.setup))
   long = planned.filter(
-    read => read.rate < every_other_tick and not reads.fits_in_two(read.words, room, link.setup)
+    read => not is_frequent(read.rate) and not reads.fits_in_two(read.words, room, link.setup)
   )
-  prove room == link.allowance - faster.sum(read => reads.price(read.words, link.setup))
+  prove room == link.allowance - frequent.sum(read => reads.price(read.words, link.setup))
   prove long == planned.filter(read => is_too_long(read, planned, link))
   long.flat_map(read => read.members.map(member => member.variable.name))
 }
@@ -206,7 +206,7 @@ fn Planner.may_merge(self, draft: Draft, variable: Variable, alone: Shape, grown
   }
 }
 
-// Whether the grown read shuts out no more of the fast ones than the draft did.
+// Whether the grown read shuts out no more of the steady ones than the draft did.
 fn Planner.goes_between(
   self,
   reserve: Reserve,

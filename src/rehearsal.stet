@@ -1,9 +1,10 @@
 // Tries a plan on a controller that never updates, to see what the schedule alone would lose.
 import ./debug_port { Burst, DebugPort, Link }
-import ./rate { Tick, every_tick, period_at, ticks_per_second }
+import ./rate { Tick, period_at, ticks_per_second }
 import ./read { Read }
 import ./sampler { Reading, Sampler }
 import ./tally { Tally }
+import ./urgency { is_nonstop }
 import ./watch_list { Variable }
 
 // How much of a run `plan` judges.
@@ -18,8 +19,8 @@ Still is DebugPort {
   }
 }
 
-// Samples that were missed, in all and by the 1000 Hz variables.
-pub data Misses { total: Int, fastest: Int }
+// Samples that were missed, in all and by the nonstop variables.
+pub data Misses { total: Int, nonstop: Int }
 
 // Returns what a run of this length would miss, even with no value discarded.
 pub fn misses(planned: [Read], variables: [Variable], link: Link, length: Tick) -> Misses {
@@ -41,6 +42,6 @@ pub fn misses(planned: [Read], variables: [Variable], link: Link, length: Tick) 
 
   Misses {
     total: tallies.sum(tally => tally.missed(length)),
-    fastest: tallies.sum(tally => if tally.rate == every_tick { tally.missed(length) } else { 0 }),
+    nonstop: tallies.sum(tally => if is_nonstop(tally.rate) { tally.missed(length) } else { 0 }),
   }
 }

@@ -1,17 +1,12 @@
-// What the fast reads need of every tick, and how the others fit into the rest.
+// What the urgent reads need of every tick, and how the others fit into the rest.
 //
-// A read is never interrupted. So the longest that can go between the fast reads starts after them
-// in one tick, and spills into the next only as far as leaves them room.
+// A read is never interrupted. So the longest that can go between the urgent reads starts after
+// them in one tick, and spills into the next only as far as leaves them room.
 import ./debug_port { Link, Packet }
 import ./memory { Word }
 import ./rate { Rate, Tick, every_tick, period_end }
 import ./read as reads { Read }
-
-// An urgent read has periods of a single tick, so it can't wait for another to finish.
-pub fn is_urgent(rate: Rate) -> Bool { 2 * rate > every_tick }
-
-// A steady read skips under a quarter of the ticks, which is too few for a long read to count on.
-fn is_steady(rate: Rate) -> Bool { 4 * rate > 3 * every_tick }
+import ./urgency { is_nonstop, is_steady, is_urgent }
 
 type Urgent { rate: Rate, cost: Size }
 
@@ -19,7 +14,7 @@ pub type Reserve {
   link: Link,
   urgent: List<Urgent> = [],
   pub readonly words: Size = 0,    // the cost of the urgent reads
-  constant_words: Size = 0,        // the cost of those that are made in every tick
+  nonstop_words: Size = 0,         // the cost of the nonstop ones
   steady_totals: List<Size> = [],  // the running total of the steady reads' costs
 }
 
@@ -32,7 +27,7 @@ pub fn Reserve.new(planned: [Read], link: Link) -> Reserve {
       reserve.words += cost
     }
 
-    if read.rate == every_tick { reserve.constant_words += cost }
+    if is_nonstop(read.rate) { reserve.nonstop_words += cost }
     if is_steady(read.rate) {
       reserve.steady_totals.push((reserve.steady_totals.last() else 0) + cost)
     }
@@ -41,8 +36,8 @@ pub fn Reserve.new(planned: [Read], link: Link) -> Reserve {
   reserve
 }
 
-// Whether the reads that are made in every tick leave no room to start another.
-pub fn Reserve.is_full(self) -> Bool { @constant_words + @link.setup >= @link.allowance }
+// Whether the nonstop reads leave no room to start another.
+pub fn Reserve.is_full(self) -> Bool { @nonstop_words + @link.setup >= @link.allowance }
 
 // The least room that a read has when it starts straight after the urgent ones.
 fn Reserve.room(self) -> Size { max(@link.allowance - @words, @link.setup + 1) }
@@ -63,9 +58,9 @@ pub fn Reserve.admits(self, words: [Word], packet: Packet, tick: Tick) -> Bool {
   spill + due <= @link.allowance and @words <= @link.allowance
 }
 
-// Whether these words fit at all between the reads that are made in every tick.
+// Whether these words fit at all between the nonstop reads.
 pub fn Reserve.ever_admits(self, words: [Word]) -> Bool {
-  room = @link.allowance - @constant_words
+  room = @link.allowance - @nonstop_words
   @words == 0 or reads.spill(words, room, @link.setup) <= room
 }
 
@@ -92,5 +87,5 @@ pub fn has_room(planned: [Read], link: Link) -> Bool {
   reserve = Reserve.new(planned, link)
   idle_words(planned, link) >= 0
     and planned.all(read => is_urgent(read.rate) or reserve.shut_out_by(read.words) == 0)
-    and not (reserve.is_full() and planned.any(read => read.rate < every_tick))
+    and not (reserve.is_full() and planned.any(read => not is_nonstop(read.rate)))
 }

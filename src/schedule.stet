@@ -2,7 +2,7 @@
 //
 // Each read is made once in each of its periods, earliest deadline first. One that doesn't fit goes
 // on at the start of the next tick, ahead of the others, since a pause would invite an update. One
-// that's overdue keeps its deadline, so it can't starve, but it follows the 1000 Hz reads if the
+// that's overdue keeps its deadline, so it can't starve, but it follows the nonstop reads if the
 // port has room for them all.
 //
 // Retries take turns when no other read can start. One that's running out of time may be rushed
@@ -11,7 +11,8 @@ import ./debug_port { Link, Packet, words_in }
 import ./plan
 import ./rate { Tick, every_tick, period_end }
 import ./read as reads { Read, words_of, words_of_all }
-import ./reserve as reserves { Reserve, is_urgent }
+import ./reserve as reserves { Reserve }
+import ./urgency { is_nonstop, is_urgent }
 
 // A read's place in the plan, and when it's released or due.
 type Timer { at: Tick, read: Size }
@@ -30,10 +31,10 @@ type Attempt {
 }
 
 pub type Schedule {
-  is_crowded: Bool,  // whether the port may be too slow for the plan
-  has_room: Bool,    // whether there are 1000 Hz reads, and the others all fit between them
-  reserve: Reserve,  // empty if the port is too crowded to keep one
-  idle_words: Int,   // in a thousand seconds
+  is_crowded: Bool,          // whether the port may be too slow for the plan
+  puts_nonstop_first: Bool,  // whether there are such reads, and the others all fit between them
+  reserve: Reserve,          // empty if the port is too crowded to keep one
+  idle_words: Int,           // in a thousand seconds
   jobs: List<Job>,
   waiting: Heap<Timer> = Heap(),  // by the start of their next period
   ready: Heap<Timer> = Heap(),    // by deadline
@@ -57,11 +58,20 @@ pub fn Schedule.new(planned: [Read], link: Link) -> Schedule {
   claim result.unsent(planned).is_empty()
 
   is_crowded = plan.is_crowded(planned, link)
-  has_room = reserves.has_room(planned, link) and planned.any(read => read.rate == every_tick)
-  reserve = Reserve.new(if has_room or not is_crowded { planned } else { [] }, link)
+  puts_nonstop_first =
+    reserves.has_room(planned, link) and planned.any(read => is_nonstop(read.rate))
+  reserve = Reserve.new(if puts_nonstop_first or not is_crowded { planned } else { [] }, link)
   idle_words = reserves.idle_words(planned, link)
   is_lone_and_long = planned is [only] and reads.cost(only.words, link.setup) > link.allowance
-  var schedule = Schedule { is_crowded, has_room, reserve, idle_words, is_lone_and_long, jobs: [] }
+  var schedule = Schedule {
+    is_crowded,
+    puts_nonstop_first,
+    reserve,
+    idle_words,
+    is_lone_and_long,
+    jobs: [],
+  }
+
   for index, read in planned {
     can_retry = schedule.reserve.ever_admits(read.words)
     schedule.jobs.push(Job { cost: reads.cost(read.words, link.setup), can_retry })
@@ -182,7 +192,7 @@ fn Schedule.release(edit self, tick: Tick, planned: [Read]) {
     // On a crowded port, every read runs late by about the same time. Aiming for the middle of the
     // period gives slow ones some slack to land in it anyway, though they may still take the loss.
     deadline = if @is_crowded { (start + end) / 2 } else { end }
-    is_first = @has_room and planned[read].rate == every_tick
+    is_first = @puts_nonstop_first and is_nonstop(planned[read].rate)
     @ready_words += @jobs[read].cost
     @ready.push(Timer { at: if is_first { 0 } else { deadline }, read }, is_sooner)
   }
