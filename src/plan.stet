@@ -6,11 +6,12 @@
 // urgent reads no room, it plans again, and merges only what can go between them, or else nothing.
 // If a nonstop variable would still lose samples, it tries taking just the slower reads apart.
 import ./debug_port { Link }
+import ./load
 import ./memory { Word }
-import ./rate { Rate, every_tick, one_hertz, ticks_per_second }
+import ./rate { Rate, one_hertz, ticks_per_second }
 import ./read as reads { Member, Read }
 import ./rehearsal
-import ./reserve as reserves { Reserve }
+import ./reserve { Reserve }
 import ./urgency { is_frequent, is_nonstop, is_urgent }
 import ./watch_list { Variable }
 
@@ -39,8 +40,7 @@ pub fn plan(variables: [Variable], link: Link) -> List<Read> {
   claim every read in result { read.is_for(variables) }
 
   cheapest = plan_by(:freely, variables, link)
-  is_hopeless = load(cheapest, link) > link.allowance * every_tick
-  if is_hopeless { return cheapest }
+  if load.is_overloaded(cheapest, link) { return cheapest }
   spare_the_nonstop(shorten(cheapest, variables, link), variables, link)
 }
 
@@ -49,14 +49,14 @@ fn shorten(take cheapest: List<Read>, variables: [Variable], link: Link) -> List
   proved require every read in cheapest { read.is_for(variables) }
   claim every read in result { read.is_for(variables) }
 
-  if reserves.has_room(cheapest, link) { return cheapest }
+  if load.has_room(cheapest, link) { return cheapest }
 
   urgent = plan_by(:freely, variables.filter(variable => is_urgent(variable.rate)), link)
   reserve = Reserve.new(urgent, link)
   if urgent.is_empty() or reserve.is_full() { return cheapest }
   for merging in [Merging.beside(reserve), :not_at_all] {
     shorter = plan_by(merging, variables, link)
-    if reserves.idle_words(shorter, link) >= 0 { return shorter }
+    if load.has_words(shorter, link) { return shorter }
   }
 
   // Shorter reads would overload the port, so they'd leave no room either.
@@ -78,10 +78,9 @@ fn spare_the_nonstop(take planned: List<Read>, variables: [Variable], link: Link
     for merging in [Merging.sparingly(Reserve.new(kept, link)), :not_at_all] {
       if fewest == 0 { return best }
       shorter = kept + plan_some(others.map(member => member.index), merging, variables, link)
-      if reserves.idle_words(shorter, link) < 0 { continue }
+      if not load.has_words(shorter, link) { continue }
       after = rehearsal.misses(shorter, variables, link, ticks_per_second)
-      if after.nonstop < fewest
-          and (after.total < before.total or reserves.has_room(shorter, link)) {
+      if after.nonstop < fewest and (after.total < before.total or load.has_room(shorter, link)) {
         (best, fewest) = (shorter, after.nonstop)
       }
     }
@@ -96,8 +95,7 @@ fn may_shut_out_nonstop(planned: [Read], link: Link) -> Bool {
     (Reserve.new(planned, link), planned.filter(read => not is_nonstop(read.rate)))
   slower.size < planned.size
     and slower.any(read => read.members.size > 1)
-    and not (reserves.has_room(planned, link)
-      and slower.all(read => reserve.ever_admits(read.words)))
+    and not (load.has_room(planned, link) and slower.all(read => reserve.ever_admits(read.words)))
 }
 
 fn plan_by(merging: Merging, variables: [Variable], link: Link) -> List<Read> {
@@ -119,21 +117,6 @@ fn plan_some(
   order.sort_by(index => (-variables[index].rate, variables[index].address))
   for index in order { planner.add(index, variables[index]) }
   planner.drafts.map(draft => draft.finish(variables, link))
-}
-
-// Returns the words that the reads take in a thousand seconds, before any split or retry.
-pub fn load(planned: [Read], link: Link) -> Size {
-  Size(planned.sum(read => read.rate * reads.cost(read.words, link.setup)))
-}
-
-// Whether the port may be too slow for the reads. Splitting one can waste a setup in each tick.
-pub fn is_crowded(planned: [Read], link: Link) -> Bool {
-  load(planned, link) > (link.allowance - link.setup) * every_tick
-}
-
-// Whether the port would be crowded if each read that can be discarded had to be made twice.
-pub fn is_crowded_by_retries(planned: [Read], link: Link) -> Bool {
-  is_crowded(planned + planned.filter(read => read.has_counter()), link)
 }
 
 spec fn is_too_long(read: Read, planned: [Read], link: Link) -> Bool {

@@ -105,5 +105,6 @@ test "every variable is in one read, and merging never costs more" (
   members = merged.flat_map(read => read.members).sorted_by(member => member.index)
   expect members.map(member => member.variable) == variables
   expect every at, member in members { member.index == at }
-  expect load(merged, link) <= variables.sum(variable => load(plan([variable], link), link))
+  expect load.needed(merged, link)
+    <= variables.sum(variable => load.needed(plan([variable], link), link))
 }

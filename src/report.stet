@@ -5,9 +5,10 @@ import ./chart { Height }
 import ./debug_port { Link }
 import ./grid { Grid, Step }
 import ./line { Line, Piece }
+import ./load
 import ./memory { Word, address_text, word_bytes }
 import ./plan
-import ./rate { Tick, hertz_text, one_hertz, ticks_per_second }
+import ./rate { Tick, hertz_text, ticks_per_second }
 import ./read as reads
 import ./rehearsal
 import ./scope { Channel, Scope }
@@ -45,16 +46,16 @@ pub fn plan_table(variables: [Variable], link: Link, judged: Tick) -> Text {
     ])
   }
 
-  needed = plan.load(planned, link)
+  needed = load.needed(planned, link)
   capacity = link.allowance * ticks_per_second
   var text = unicode.format_table(rows, [:right, :right])
   text.add("\nThe reads need {hertz_text(needed)} of the port's {capacity} words a second.\n")
   var warnings = List<Text>()
-  if needed > capacity * one_hertz {
+  if load.is_overloaded(planned, link) {
     warnings.push("That's too many, so samples will be missed.")
-  } else if plan.is_crowded(planned, link) {
+  } else if load.is_crowded(planned, link) {
     warnings.push("That leaves little room, so samples may be missed.")
-  } else if plan.is_crowded_by_retries(planned, link) {
+  } else if load.is_crowded_by_retries(planned, link) {
     warnings.push(
       "That leaves little room to read discarded values again, so samples may be missed."
     )

@@ -4,7 +4,7 @@
 // them in one tick, and spills into the next only as far as leaves them room.
 import ./debug_port { Link, Packet }
 import ./memory { Word }
-import ./rate { Rate, Tick, every_tick, period_end }
+import ./rate { Rate, Tick, period_end }
 import ./read as reads { Read }
 import ./urgency { is_nonstop, is_steady, is_urgent }
 
@@ -73,19 +73,4 @@ pub fn Reserve.cost_of(self, read: Read) -> Size {
 pub fn Reserve.cost_after(self, words: [Word]) -> Size {
   cut = reads.fitting(words, @room(), @link.setup)
   reads.cost(words[..cut], @link.setup) + reads.cost(words[cut..], @link.setup)
-}
-
-// Returns the words that the reads leave unused in a thousand seconds, before any retry. It's
-// negative if they need more than the port has.
-pub fn idle_words(planned: [Read], link: Link) -> Int {
-  reserve = Reserve.new(planned, link)
-  link.allowance * every_tick - planned.sum(read => read.rate * reserve.cost_of(read))
-}
-
-// Whether the port can make all of the reads, without one of them shutting out a steady one.
-pub fn has_room(planned: [Read], link: Link) -> Bool {
-  reserve = Reserve.new(planned, link)
-  idle_words(planned, link) >= 0
-    and planned.all(read => is_urgent(read.rate) or reserve.shut_out_by(read.words) == 0)
-    and not (reserve.is_full() and planned.any(read => not is_nonstop(read.rate)))
 }

@@ -1,35 +1,18 @@
 import ./plan
 import ./watch_list
 
-const link = Link { allowance: 12, setup: 2 }
+pub const link = Link { allowance: 12, setup: 2 }
 
 // Plans each line of a watch list as a read of its own.
-fn separately(list: Str) -> List<Read> {
+pub fn separately(list: Str) -> List<Read> {
   watch_list.parse(list).flat_map(variable => plan.plan([variable], link))
 }
 
-const two_fast = "a 400 u32 1000\nb 800 u32 1000\n"
+pub const two_fast = "a 400 u32 1000\nb 800 u32 1000\n"
 
 test "a read shuts out the steady reads that don't fit after its spill" {
   reserve = Reserve.new(separately(two_fast), link)
   expect reserve.shut_out_by([0, 1, 2, 3, 4, 0]) == 0
   expect reserve.shut_out_by([0, 1, 2, 3, 4, 5, 6, 0]) == 1
   expect reserve.shut_out_by([0, 7, 8, 9, 10, 11, 12, 0]) == 2
-}
-
-test "a read that's cut in two pays for a second setup" {
-  expect idle_words(separately(two_fast + "c 0 u32 100"), link) == 5_700_000
-  expect idle_words(separately(two_fast + "c 4 f64 100 0"), link) == 5_200_000
-  expect idle_words(separately(two_fast + "c 20 f64 100 0"), link) == 4_800_000
-}
-
-test "there's no room for a read that's too long, too frequent or unable to start" {
-  three_fast = two_fast + "c 1200 u32 1000\n"
-  expect has_room(separately(three_fast + "d 0 u32 500\ne 40 u32 500"), link)
-  expect not has_room(separately(three_fast + "d 0 u32 500\ne 40 u32 500\nf 80 u32 1"), link)
-  expect not has_room(separately(three_fast + "d 4 f64 1 0"), link)
-
-  narrow = Link { allowance: 11, setup: 2 }
-  expect has_room(separately(three_fast), narrow)
-  expect not has_room(separately(three_fast + "d 0 u32 600"), narrow)
 }

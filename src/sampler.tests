@@ -1,6 +1,7 @@
 import random
 import ./crowds { SmallAllowance, SmallSetup, Wishes }
 import ./debug_port { Burst }
+import ./load
 import ./read as reads
 
 // A controller whose memory at any step can be worked out. Every `cycle` steps, it makes each
@@ -253,7 +254,7 @@ test "a 1000 Hz variable is read in every tick, if reading the slower ones apart
 fn uncrowded_link(variables: [Variable], setup: SmallSetup, extra: Extra) -> Link {
   for allowance in setup + 1..1000 - extra {
     links = [0, extra].map(more => Link { allowance: allowance + more, setup })
-    if not links.any(link => plan.is_crowded(plan.plan(variables, link), link)) { return links[1] }
+    if not links.any(link => load.is_crowded(plan.plan(variables, link), link)) { return links[1] }
   }
 
   panic("a dozen variables fit in the widest link")

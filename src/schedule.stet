@@ -8,10 +8,10 @@
 // Retries take turns when no other read can start. One that's running out of time may be rushed
 // ahead of a read that's due later.
 import ./debug_port { Link, Packet, words_in }
-import ./plan
+import ./load
 import ./rate { Tick, every_tick, period_end }
 import ./read as reads { Read, words_of, words_of_all }
-import ./reserve as reserves { Reserve }
+import ./reserve { Reserve }
 import ./urgency { is_nonstop, is_urgent }
 
 // A read's place in the plan, and when it's released or due.
@@ -57,11 +57,10 @@ pub spec fn Schedule.unsent(self, planned: [Read]) -> [Int] {
 pub fn Schedule.new(planned: [Read], link: Link) -> Schedule {
   claim result.unsent(planned).is_empty()
 
-  is_crowded = plan.is_crowded(planned, link)
-  puts_nonstop_first =
-    reserves.has_room(planned, link) and planned.any(read => is_nonstop(read.rate))
+  is_crowded = load.is_crowded(planned, link)
+  puts_nonstop_first = load.has_room(planned, link) and planned.any(read => is_nonstop(read.rate))
   reserve = Reserve.new(if puts_nonstop_first or not is_crowded { planned } else { [] }, link)
-  idle_words = reserves.idle_words(planned, link)
+  idle_words = load.idle_words(planned, link)
   is_lone_and_long = planned is [only] and reads.cost(only.words, link.setup) > link.allowance
   var schedule = Schedule {
     is_crowded,

@@ -1,3 +1,4 @@
+import ./plan
 import ./watch_list
 
 type Bench { planned: List<Read>, schedule: Schedule, packet: Packet, tick: Tick = 0 }
