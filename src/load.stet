@@ -7,7 +7,7 @@
 import ./debug_port { Link }
 import ./rate { every_tick }
 import ./read as reads { Read }
-import ./reserve { Reserve }
+import ./fit { Reserve }
 import ./urgency { is_nonstop, is_urgent }
 
 // Returns the words that the reads take, before any cut or retry.

@@ -1,4 +1,4 @@
-import ./reserve { link, separately, two_fast }
+import ./fit { link, separately, two_fast }
 
 test "a read that's cut in two pays for a second setup" {
   expect idle_words(separately(two_fast + "c 0 u32 100"), link) == 5_700_000

@@ -8,11 +8,11 @@
 import ./debug_port { Link }
 import ./load
 import ./memory { Word }
-import ./rate { Rate, one_hertz, ticks_per_second }
+import ./rate { Rate, ticks_per_second }
 import ./read as reads { Member, Read }
 import ./rehearsal
-import ./reserve { Reserve }
-import ./urgency { is_frequent, is_nonstop, is_urgent }
+import ./fit { Reserve }
+import ./urgency { is_nonstop, is_urgent }
 import ./watch_list { Variable }
 
 // What a read fetches. `data` is in ascending order, and has only the words that hold variables.
@@ -95,7 +95,7 @@ fn may_shut_out_nonstop(planned: [Read], link: Link) -> Bool {
     (Reserve.new(planned, link), planned.filter(read => not is_nonstop(read.rate)))
   slower.size < planned.size
     and slower.any(read => read.members.size > 1)
-    and not (load.has_room(planned, link) and slower.all(read => reserve.ever_admits(read.words)))
+    and not (load.has_room(planned, link) and slower.all(read => reserve.fits_ever(read.words)))
 }
 
 fn plan_by(merging: Merging, variables: [Variable], link: Link) -> List<Read> {
@@ -117,33 +117,6 @@ fn plan_some(
   order.sort_by(index => (-variables[index].rate, variables[index].address))
   for index in order { planner.add(index, variables[index]) }
   planner.drafts.map(draft => draft.finish(variables, link))
-}
-
-spec fn is_too_long(read: Read, planned: [Read], link: Link) -> Bool {
-  faster = planned.filter(other => other.rate >= 500 * one_hertz)
-  room = link.allowance - faster.sum(other => reads.price(other.words, link.setup))
-  read.rate < 500 * one_hertz
-    and not faster.is_empty()
-    and not reads.has_cut(read.words, room, link.setup)
-}
-
-// Returns the names of the variables whose reads can't go between those at 500 Hz or more, even if
-// they're cut in two.
-pub fn too_long(planned: [Read], link: Link) -> List<Text> {
-  // It names every variable whose read is too long, and no other, in the plan's order.
-  claim result == planned
-    .filter(read => is_too_long(read, planned, link))
-    .flat_map(read => read.members.map(member => member.variable.name))
-
-  frequent = planned.filter(read => is_frequent(read.rate))
-  if frequent.is_empty() { return [] }
-  room = link.allowance - frequent.sum(read => reads.cost(read.words, link.setup))
-  long = planned.filter(
-    read => not is_frequent(read.rate) and not reads.fits_in_two(read.words, room, link.setup)
-  )
-  prove room == link.allowance - frequent.sum(read => reads.price(read.words, link.setup))
-  prove long == planned.filter(read => is_too_long(read, planned, link))
-  long.flat_map(read => read.members.map(member => member.variable.name))
 }
 
 fn Planner.add(edit self, index: Size, variable: Variable) {

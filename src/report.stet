@@ -3,6 +3,7 @@ import unicode
 import ./capture { Capture, Finding }
 import ./chart { Height }
 import ./debug_port { Link }
+import ./fit
 import ./grid { Grid, Step }
 import ./line { Line, Piece }
 import ./load
@@ -61,7 +62,7 @@ pub fn plan_table(variables: [Variable], link: Link, judged: Tick) -> Text {
     )
   }
 
-  too_long = plan.too_long(planned, link)
+  too_long = fit.too_long(planned, link)
   if not too_long.is_empty() {
     names = too_long.join(" ")
     warnings.push("Too long to go between the faster reads, so samples may be missed: {names}")

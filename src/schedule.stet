@@ -11,7 +11,7 @@ import ./debug_port { Link, Packet, words_in }
 import ./load
 import ./rate { Tick, every_tick, period_end }
 import ./read as reads { Read, words_of, words_of_all }
-import ./reserve { Reserve }
+import ./fit { Reserve }
 import ./urgency { is_nonstop, is_urgent }
 
 // A read's place in the plan, and when it's released or due.
@@ -72,7 +72,7 @@ pub fn Schedule.new(planned: [Read], link: Link) -> Schedule {
   }
 
   for index, read in planned {
-    can_retry = schedule.reserve.ever_admits(read.words)
+    can_retry = schedule.reserve.fits_ever(read.words)
     schedule.jobs.push(Job { cost: reads.cost(read.words, link.setup), can_retry })
     schedule.waiting.push(Timer { at: 0, read: index }, is_sooner)
   }
@@ -113,7 +113,7 @@ pub fn Schedule.fill(
     // A read that can get no better chance than this has to start, whatever it delays. If it waits
     // for the next tick, the rest of this one is free for any that ends in it.
     may_wait = attempt.words_sent == 0 and not has_only_urgent and not attempt.is_retry
-    if may_wait and @would_delay_urgent(attempt.read, packet) {
+    if may_wait and not @reserve.fits_first_try(@jobs[attempt.read].cost, packet) {
       attempt = @next_within(packet.room()) else return
     }
 
@@ -206,7 +206,7 @@ fn Schedule.next_attempt(self, tick: Tick, planned: [Read], packet: Packet) -> A
   }
 
   // A retry that doesn't fit now keeps its place, and doesn't hold up the others.
-  read = try @retries.first_where(read => @reserve.admits(planned[read].words, packet, tick))
+  read = try @retries.first_where(read => @reserve.fits_retry(planned[read].words, packet, tick))
   @rush(@jobs[read].retry_until, tick, planned, packet) else Attempt { read, is_retry: true }
 }
 
@@ -243,7 +243,7 @@ fn Schedule.rush(self, deadline: Tick, tick: Tick, planned: [Read], packet: Pack
 
     price = (2 * @reserve.cost_of(read) * every_tick).ceil_div(@idle_words)
     paid_off_at = max(@paid_off_at, tick) + price
-    if paid_off_at < deadline and @reserve.admits(read.words, packet, tick) {
+    if paid_off_at < deadline and @reserve.fits_retry(read.words, packet, tick) {
       rushed = Attempt { read: index, is_retry: true, paid_off_at }
       soonest = until
     }
@@ -272,12 +272,4 @@ fn Schedule.dequeue(edit self, attempt: Attempt) {
 
     @ready_words -= @jobs[attempt.read].cost
   }
-}
-
-// Whether a read's first attempt, if it started now, could leave too little of the next tick for
-// the urgent reads.
-fn Schedule.would_delay_urgent(self, read: Size, packet: Packet) -> Bool {
-  excess = @jobs[read].cost - packet.room()
-  reserve = @reserve.words
-  reserve > 0 and excess > 0 and packet.link.setup + excess + reserve > packet.link.allowance
 }
