@@ -2,7 +2,7 @@
 import ./crowds { Pace }
 import ./debug_port { DebugPort, Link }
 import ./probe { Probe }
-import ./sampler { Reading, Sampler }
+import ./recording { Recording }
 import ./symbols { Task }
 import ./watch_list { Variable }
 
@@ -34,12 +34,11 @@ fn quickest_micros(variable: Variable, counter: Int, link: Link) -> Int {
 }
 
 fn gets_a_sample(variable: Variable, link: Link, seed: u64) -> Bool {
-  var sampler = Sampler.new([variable], link), readings = List<Reading>()
+  var recorded = Recording.new([variable], link)
   with DebugPort = Probe.new(link, seed) {
     for _ in 0..1000 {
-      readings.clear()
-      sampler.tick(edit readings)
-      if readings.any(reading => reading.level is not none) { return true }
+      recorded.tick()
+      if recorded.readings.any(reading => reading.level is not none) { return true }
     }
   }
 

@@ -2,7 +2,7 @@
 import random
 import ./crowds { SmallAllowance, SmallSetup, Wishes }
 import ./debug_port { Allowance, Burst, DebugPort, Link }
-import ./sampler { Sampler }
+import ./recording { period_of, record }
 import ./scope { Scope }
 import ./strip { Axis }
 import ./report
@@ -25,21 +25,14 @@ const ticks = 200
 // A kept sample, with its period, the tick in which its read ended, and how it's printed.
 type Kept { index: Int, period: Int, tick: Int, arrival: Int, is_zero: Bool, text: Text }
 
-fn period_of(variable: Variable, tick: Int) -> Int { tick * variable.rate / 1_000_000 }
-
 fn all_kept(variables: [Variable], link: Link, seed: u64) -> List<Kept> {
-  var sampler = Sampler.new(variables, link), kept = List<Kept>()
-  with DebugPort = Flicker { rng: random.new(seed) } {
-    for arrival in 0..ticks {
-      var readings = List<Reading>()
-      sampler.tick(edit readings)
-      for Reading { index, tick, level, .. } in readings {
-        variable = variables[index]
-        value = variable.kind.text_of(level else continue)
-        (period, text) = (period_of(variable, tick), "{value} at {Duration.from_ms(tick)}")
-        kept.push(Kept { index, period, tick, arrival, is_zero: value == "0", text })
-      }
-    }
+  recorded = with DebugPort = Flicker { rng: random.new(seed) } { record(variables, link, ticks) }
+  var kept = List<Kept>()
+  for at, Reading { index, tick, level, .. } in recorded.readings {
+    (variable, arrival) = (variables[index], recorded.arrivals[at])
+    value = variable.kind.text_of(level else continue)
+    (period, text) = (period_of(variable, tick), "{value} at {Duration.from_ms(tick)}")
+    kept.push(Kept { index, period, tick, arrival, is_zero: value == "0", text })
   }
 
   kept

@@ -2,7 +2,8 @@
 import ./crowds { Pace, SmallAllowance, SmallSetup, Wishes }
 import ./debug_port { DebugPort }
 import ./probe { Probe }
-import ./sampler { Reading, Sampler }
+import ./recording { record }
+import ./sampler { Reading }
 import ./strip { Axis }
 
 // One of the controller's variables.
@@ -100,10 +101,7 @@ test "each variable's row, title, scale and gaps are those of its own readings" 
 ) {
   variables = List.filled_by(picks.size, index => picks[index].variable("v{index}"))
   (link, axis) = (crowds.link_for(payload, setup), Axis { window, columns: 2 * width })
-  var sampler = Sampler.new(variables, link), readings = List<Reading>()
-  with DebugPort = Probe.new(link, seed) {
-    for _ in 0..now { sampler.tick(edit readings) }
-  }
+  recorded = with DebugPort = Probe.new(link, seed) { record(variables, link, now) }
 
   // The live screen runs the scope in pieces, and so does this.
   var scope = Scope.new(variables, link, axis)
@@ -134,7 +132,7 @@ test "each variable's row, title, scale and gaps are those of its own readings" 
   expect summary(scope, 1, step) == "{with_grid.join("\n")}\n"
 
   for index, variable in variables {
-    own = readings.filter(reading => reading.index == index)
+    own = recorded.readings_of(index)
     periods = periods_of(own, variable.rate, now)
     levels = periods.filter_map(period => period.level)
     wanted = hertz_text(variable.rate)

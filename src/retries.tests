@@ -6,7 +6,7 @@ import ./debug_port { Burst, DebugPort, Link }
 import ./plan
 import ./rate { Rate }
 import ./read as reads { Read }
-import ./sampler { Reading, Sampler }
+import ./recording { Recording, period_of }
 import ./watch_list { Variable }
 
 // The fast variables are the only ones from this word on.
@@ -85,8 +85,6 @@ fn variables_for(blocks: [Block], fast: [FastPace]) -> List<Variable> {
   variables
 }
 
-fn period_of(variable: Variable, tick: Int) -> Int { tick * variable.rate / 1_000_000 }
-
 // Whether a read could have started in a tick that had `idle` words left, and ended in that one or
 // in the `next` idle words of the one after.
 fn fits(read: Read, idle: Int, next: Int, setup: Size) -> Bool {
@@ -97,29 +95,18 @@ fn fits(read: Read, idle: Int, next: Int, setup: Size) -> Bool {
 
 const ticks = 200
 
-// A reading, and the tick that it came out in.
-type Outcome { reading: Reading, came_out: Int }
-
 // Runs the sampler for longer than `ticks`, so that any read that began in them has ended. In each
 // tick, each counter is odd by this chance.
-fn run(
-  variables: [Variable],
-  link: Link,
-  odds: Percent,
-  seed: u64,
-) -> (List<Outcome>, List<Leftover>) {
+fn run(variables: [Variable], link: Link, odds: Percent, seed: u64) -> (Recording, List<Leftover>) {
   counters =
     Set.of(variables.filter_map(variable => variable.counter.map(word => Int(word)))).keys()
-  var port = Restless { link }, sampler = Sampler.new(variables, link), rng = random.new(seed)
-  var outcomes = List<Outcome>()
-  for came_out in 0..ticks + 10 {
+  var port = Restless { link }, recorded = Recording.new(variables, link), rng = random.new(seed)
+  for _ in 0..ticks + 10 {
     port.odd = counters.filter(_ => rng.below(100) < odds)
-    var readings = List<Reading>()
-    with DebugPort = edit port { sampler.tick(edit readings) }
-    for reading in readings { outcomes.push(Outcome { reading, came_out }) }
+    with DebugPort = edit port { recorded.tick() }
   }
 
-  (outcomes, port.ticks)
+  (recorded, port.ticks)
 }
 
 // `spare` is the longest burst that fits beside the fast variables.
@@ -133,20 +120,19 @@ fn expect_no_room_was_wasted(
 ) {
   variables = variables_for(blocks, fast)
   link = Link { allowance: fast.size * (setup + 1) + setup + spare, setup }
-  (outcomes, leftovers) = run(variables, link, odds, seed)
-  var last_in_period = Map<(Int, Int), Outcome>()
-  for outcome in outcomes {
-    index = outcome.reading.index
-    last_in_period[(index, period_of(variables[index], outcome.reading.tick))] = outcome
+  (recorded, leftovers) = run(variables, link, odds, seed)
+  var last_in_period = Map<(Int, Int), Size>()
+  for at, reading in recorded.readings {
+    last_in_period[(reading.index, period_of(variables[reading.index], reading.tick))] = at
   }
 
   planned = plan.plan(variables, link)
   for (index, period), last in last_in_period {
-    if last.reading.level is not none { continue }
+    if recorded.readings[last].level is not none { continue }
     read = planned.first_where(each => each.members.any(member => member.index == index))
       else panic("every variable is in a read")
     end = min(((period + 1) * 1_000_000).ceil_div(variables[index].rate), ticks)
-    for tick in last.came_out + 1..end {
+    for tick in recorded.arrivals[last] + 1..end {
       next = if tick + 1 < end and leftovers[tick + 1].is_quiet { setup + spare } else { 0 }
       expect not fits(read, leftovers[tick].idle, next, setup)
     }
@@ -181,9 +167,9 @@ test "on a port with room for everything, a value is read again in each tick unt
   seed: u64,
 ) {
   variables = variables_for(blocks, fast)
-  (outcomes, _) = run(variables, Link { allowance: 500, setup }, odds, seed)
+  (recorded, _) = run(variables, Link { allowance: 500, setup }, odds, seed)
   for index, variable in variables {
-    own = outcomes.map(outcome => outcome.reading).filter(reading => reading.index == index)
+    own = recorded.readings_of(index)
     periods = own.chunks_by(reading => period_of(variable, reading.tick)).list()
     for period in 0..period_of(variable, ticks) {
       tries = periods[period]
@@ -223,10 +209,10 @@ test "merged values that are discarded again and again don't wait for slower one
 
   // A retry may take two ticks, and has priority only in the second half of its period.
   discards = min(1_000_000 / pace.rate / 4, 3)
-  var port = Restless { link }, sampler = Sampler.new(variables, link), readings = List<Reading>()
+  var port = Restless { link }, recorded = Recording.new(variables, link)
   for tick in 0..ticks {
     period = period_of(variables[0], tick)
-    tries = readings.count(
+    tries = recorded.readings.count(
       reading => reading.index == 0 and period_of(variables[0], reading.tick) == period
     )
 
@@ -234,13 +220,12 @@ test "merged values that are discarded again and again don't wait for slower one
     // retries would be as pressing as any, and would rightly take their turns.
     port.odd = if tick < 100 { List.filled_by(slow_count, at => counter_of(at + 1)) } else { [] }
     if tries < discards { port.odd.push(counter_of(0)) }
-    with DebugPort = edit port { sampler.tick(edit readings) }
+    with DebugPort = edit port { recorded.tick() }
   }
 
   for index in 0..variables.size {
-    kept = readings.filter(reading => reading.index == index and reading.level is not none)
     ended = period_of(variables[index], ticks)
-    expect kept.map(reading => period_of(variables[index], reading.tick)).first_items(ended)
+    expect recorded.periods_kept(index).first_items(ended)
       == List.filled_by(ended, period => period)
   }
 }

@@ -3,6 +3,7 @@ import ./crowds { SmallAllowance, SmallSetup, Wishes }
 import ./debug_port { Burst }
 import ./load
 import ./read as reads
+import ./recording { Recording, period_of, record }
 
 // A controller whose memory at any step can be worked out. Every `cycle` steps, it makes each
 // counter odd, changes the other words one in each step, and makes the counters even again. It
@@ -61,28 +62,18 @@ fn run(
   ticks: Size,
   stride: Size,
   seed: u64 = 1,
-) -> (Bench, List<Reading>) {
+) -> (Bench, Recording) {
   counters = variables.filter_map(variable => variable.counter.map(word => Int(word)))
   var bench = Bench { link, counters, stride, rng: random.new(seed) }
-  var sampler = Sampler.new(variables, link), readings = List<Reading>()
-  with DebugPort = edit bench {
-    for _ in 0..ticks { sampler.tick(edit readings) }
-  }
-
-  (bench, readings)
-}
-
-// The periods in which a variable got a value.
-fn periods_kept(readings: [Reading], index: Size, rate: rate.Rate) -> List<Int> {
-  kept = readings.filter(reading => reading.index == index and reading.level is not none)
-  kept.map(reading => reading.tick * rate / 1_000_000)
+  recorded = with DebugPort = edit bench { record(variables, link, ticks) }
+  (bench, recorded)
 }
 
 // How many values each variable in a watch list gets in a second.
 fn kept_in_a_second(list: Str, allowance: debug_port.Allowance, stride: Size) -> List<Int> {
   variables = watch_list.parse(list) catch _ { panic("the list doesn't parse") }
-  (_, readings) = run(variables, Link { allowance, setup: 2 }, 1000, stride)
-  List.filled_by(variables.size, index => periods_kept(readings, index, variables[index].rate).size)
+  (_, recorded) = run(variables, Link { allowance, setup: 2 }, 1000, stride)
+  List.filled_by(variables.size, index => recorded.periods_kept(index).size)
 }
 
 type Stride = Int where 0 <= it <= 12
@@ -95,8 +86,8 @@ test "every value was whole and in memory in its tick, and no period gets two" (
   seed: u64,
 ) {
   variables = crowds.variables_for(wishes)
-  (bench, readings) = run(variables, crowds.link_for(payload, setup), 120, stride, seed)
-  for reading in readings {
+  (bench, recorded) = run(variables, crowds.link_for(payload, setup), 120, stride, seed)
+  for reading in recorded.readings {
     variable = variables[reading.index]
     if reading.level is none {
       expect variable.counter is not none and stride > 0
@@ -110,8 +101,8 @@ test "every value was whole and in memory in its tick, and no period gets two" (
     }
   }
 
-  for index, variable in variables {
-    periods = periods_kept(readings, index, variable.rate)
+  for index in 0..variables.size {
+    periods = recorded.periods_kept(index)
     expect every at in 1..periods.size { periods[at - 1] < periods[at] }
   }
 }
@@ -137,10 +128,10 @@ test "no sample is missed if the port has room and nothing is discarded" (
   setup: SmallSetup,
 ) {
   variables = crowds.variables_for(wishes)
-  (_, readings) = run(variables, link_with_room(variables, setup), 300, 0)
+  (_, recorded) = run(variables, link_with_room(variables, setup), 300, 0)
   for index, variable in variables {
-    ended = 300 * variable.rate / 1_000_000
-    expect periods_kept(readings, index, variable.rate).first_items(ended)
+    ended = period_of(variable, 300)
+    expect recorded.periods_kept(index).first_items(ended)
       == List.filled_by(ended, period => period)
   }
 }
@@ -195,10 +186,10 @@ test "a 1000 Hz variable is read in every tick, if separate reads would leave ro
   stride: Stride,
 ) {
   variables = crowds.variables_for([crowds.Wish { ..fast, pace: :hz_1000 }] + wishes)
-  (_, readings) = run(variables, tight_link(variables, setup, extra), 120, stride)
+  (_, recorded) = run(variables, tight_link(variables, setup, extra), 120, stride)
   for index, variable in variables {
     if variable.rate < 1_000_000 { continue }
-    ticks = readings.filter(reading => reading.index == index).map(reading => Int(reading.tick))
+    ticks = recorded.readings_of(index).map(reading => Int(reading.tick))
     expect ticks == List.filled_by(120, tick => tick)
   }
 }
@@ -241,10 +232,10 @@ test "a 1000 Hz variable is read in every tick, if reading the slower ones apart
         variables.append(row.variables(100 * at, at < fast.size, hertz))
       }
 
-      (_, readings) = run(variables, link_for_slower_apart(variables, setup), 60, 0)
+      (_, recorded) = run(variables, link_for_slower_apart(variables, setup), 60, 0)
       for index, variable in variables {
         if variable.rate < 1_000_000 { continue }
-        expect periods_kept(readings, index, variable.rate).size == 60
+        expect recorded.periods_kept(index).size == 60
       }
     }
   }
@@ -270,15 +261,14 @@ test "no period goes by unread if one of its ticks had the idle words for its re
   link = uncrowded_link(variables, setup, extra)
 
   // The run is long enough for any period that begins in its first 200 ticks to end.
-  (bench, readings) = run(variables, link, 320, stride)
+  (bench, recorded) = run(variables, link, 320, stride)
   for read in plan.plan(variables, link) {
     cost = reads.cost(read.words, setup)
     for member in read.members {
-      rate = member.variable.rate
-      own = readings.filter(reading => reading.index == member.index)
-      tried = Set.of(own.map(reading => reading.tick * rate / 1_000_000))
+      own = recorded.readings_of(member.index)
+      tried = Set.of(own.map(reading => period_of(member.variable, reading.tick)))
       for tick, idle in bench.idle_in_ticks[..200] {
-        expect tried.has(tick * rate / 1_000_000) or idle < cost
+        expect tried.has(period_of(member.variable, tick)) or idle < cost
       }
     }
   }
@@ -290,8 +280,8 @@ test "no variable starves, however slow the port" (
   setup: SmallSetup,
 ) {
   variables = crowds.variables_for(wishes)
-  (_, readings) = run(variables, crowds.link_for(payload, setup), 600, 0)
-  late = readings.filter(reading => reading.tick >= 300)
+  (_, recorded) = run(variables, crowds.link_for(payload, setup), 600, 0)
+  late = recorded.readings.filter(reading => reading.tick >= 300)
   expect every index in 0..variables.size { late.any(reading => reading.index == index) }
 }
 
@@ -315,9 +305,9 @@ test "1000 Hz variables that overload a port lose equal shares, and leave much s
 
 test "retries make up for discarded values" {
   variables = watch_list.parse("a 4 f64 20 0")
-  (_, readings) = run(variables, Link { allowance: 12, setup: 2 }, 1000, 8)
-  expect readings.count(reading => reading.level is none) > 10
-  expect periods_kept(readings, 0, 20_000).size == 20
+  (_, recorded) = run(variables, Link { allowance: 12, setup: 2 }, 1000, 8)
+  expect recorded.readings.count(reading => reading.level is none) > 10
+  expect recorded.periods_kept(0).size == 20
 }
 
 // A controller that's in the middle of an update at the first try for a value in each of its
@@ -333,8 +323,9 @@ Unlucky is DebugPort {
   fn transfer(edit self, bursts: [Burst], edit words: List<u32>) {
     for burst in bursts {
       for word in burst.first..burst.first + burst.count {
-        rate = @variables.first_where(variable => variable.counter == word)?.rate else 0
-        edit looks = @looks.get_or_insert((word, @tick * rate / 1_000_000), 0)
+        owner = @variables.first_where(variable => variable.counter == word)
+        period = owner.map(variable => period_of(variable, @tick)) else 0
+        edit looks = @looks.get_or_insert((word, period), 0)
         looks += 1
         words.push(if looks == 1 or word == @always_odd { 1 } else { 0 })
       }
@@ -371,15 +362,11 @@ test "a discarded value that fits between the fast reads is read again in time" 
   var variables = [quick.variable(0, 50_000)] + fast
   for at, checked in slow { variables.push(checked.variable(100 + 100 * at, 5_000)) }
 
-  var sampler = Sampler.new(variables, link), readings = List<Reading>()
-  with DebugPort = Unlucky { variables } {
-    for _ in 0..400 { sampler.tick(edit readings) }
-  }
-
+  recorded = with DebugPort = Unlucky { variables } { record(variables, link, 400) }
   for index, variable in variables {
     if variable.counter is none or not fit_separately(fast + [variable], link) { continue }
-    expect periods_kept(readings, index, variable.rate)
-      == List.filled_by(400 * variable.rate / 1_000_000, period => period)
+    expect recorded.periods_kept(index)
+      == List.filled_by(period_of(variable, 400), period => period)
   }
 }
 
@@ -390,11 +377,8 @@ test "a variable that's always discarded takes no samples from the others" {
 
 test "a variable that's always discarded leaves the others room for their retries" {
   variables = watch_list.parse("fast 8000 u32 1000\nhopeless 4 f64 250 0\nslow 404 f64 10 400")
-  var sampler = Sampler.new(variables, Link { allowance: 9, setup: 2 }), readings = List<Reading>()
-  with DebugPort = Unlucky { variables, always_odd: 0 } {
-    for _ in 0..1000 { sampler.tick(edit readings) }
-  }
-
-  kept = List.filled_by(3, index => periods_kept(readings, index, variables[index].rate).size)
+  link = Link { allowance: 9, setup: 2 }
+  recorded = with DebugPort = Unlucky { variables, always_odd: 0 } { record(variables, link, 1000) }
+  kept = List.filled_by(3, index => recorded.periods_kept(index).size)
   expect kept == [1000, 0, 10]
 }

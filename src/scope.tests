@@ -2,6 +2,7 @@
 import ./controller { Controller }
 import ./debug_port { DebugPort }
 import ./probe { Probe }
+import ./recording { record }
 
 const link = Link { allowance: 12, setup: 2 }
 const ticks = 400
@@ -25,12 +26,7 @@ fn published_angles(seed: u64) -> Set<u64> {
 }
 
 fn readings_of(list: Str, seed: u64) -> List<Reading> {
-  var sampler = Sampler.new(watch_list.parse(list), link), readings = List<Reading>()
-  with DebugPort = Probe.new(link, seed) {
-    for _ in 0..ticks { sampler.tick(edit readings) }
-  }
-
-  readings
+  with DebugPort = Probe.new(link, seed) { record(watch_list.parse(list), link, ticks).readings }
 }
 
 test "only whole values are kept, where without the counter some would be torn" {

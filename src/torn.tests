@@ -3,8 +3,8 @@ import random
 import ./crowds { Pace, SmallAllowance, SmallSetup, Wishes }
 import ./debug_port { Burst, DebugPort, Link }
 import ./probe { Probe }
+import ./recording { record }
 import ./report
-import ./sampler { Reading, Sampler }
 import ./scope { Scope }
 import ./strip { Axis }
 import ./symbols { Task }
@@ -72,14 +72,10 @@ test "the summary names just the wide values whose bytes changed under the same 
     film.images.push(image)
   }
 
-  var sampler = Sampler.new(variables, wide_link), readings = List<Reading>(), names = List<Text>()
-  with DebugPort = copy film {
-    for _ in 0..ticks { sampler.tick(edit readings) }
-  }
-
+  recorded = with DebugPort = copy film { record(variables, wide_link, ticks) }
+  var names = List<Text>()
   for index, variable in variables {
-    kept = readings.filter(reading => reading.index == index and reading.level is not none)
-    if is_named(variable, kept.map(reading => film.images[reading.tick])) {
+    if is_named(variable, recorded.kept_of(index).map(reading => film.images[reading.tick])) {
       names.push(variable.name)
     }
   }
