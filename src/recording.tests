@@ -1,5 +1,6 @@
 // Runs a sampler on whichever port a test provides, and gathers its readings.
 import ./debug_port { Link }
+import ./plan
 import ./sampler { Reading, Sampler }
 import ./watch_list { Variable }
 
@@ -12,7 +13,7 @@ pub type Recording {
 
 // Most tests can call `record`. This is for one that has something to do between ticks.
 pub fn Recording.new(variables: [Variable], link: Link) -> Recording {
-  Recording { variables, sampler: Sampler.new(variables, link) }
+  Recording { variables, sampler: Sampler.new(plan.plan(variables, link), variables, link) }
 }
 
 pub fn Recording.tick(edit self) {

@@ -26,7 +26,7 @@ pub data Misses { total: Int, nonstop: Int }
 pub fn misses(planned: [Read], variables: [Variable], link: Link, length: Tick) -> Misses {
   proved require every read in planned { read.is_for(variables) }
 
-  var sampler = Sampler.following(planned, variables, link), readings = List<Reading>()
+  var sampler = Sampler.new(planned, variables, link), readings = List<Reading>()
   var tallies = variables.map(variable => Tally.new(variable.rate))
   with DebugPort = Still {} {
     for _ in 0..length {

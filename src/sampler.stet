@@ -2,7 +2,6 @@
 part proofs/sampler
 
 import ./debug_port { DebugPort, Link, Packet, words_in }
-import ./plan
 import ./rate { Tick, period_end }
 import ./read { Member, Read, has_variable, words_of, words_of_all }
 import ./schedule { Schedule }
@@ -46,14 +45,7 @@ pub spec fn Reading.is_true(self, variables: [Variable], transcript: Transcript)
   variables.get(@index) is some(variable) and transcript.shows(variable, @tick, @level)
 }
 
-pub fn Sampler.new(variables: [Variable], link: Link) -> Sampler {
-  claim result.packet.link == link
-  claim result.variables == variables and result.now == 0 and result.given.is_empty()
-
-  Sampler.following(plan.plan(variables, link), variables, link)
-}
-
-pub fn Sampler.following(take planned: List<Read>, variables: [Variable], link: Link) -> Sampler {
+pub fn Sampler.new(take planned: List<Read>, variables: [Variable], link: Link) -> Sampler {
   proved require every read in planned { read.is_for(variables) }
   claim result.packet.link == link
   claim result.variables == variables and result.now == 0 and result.given.is_empty()

@@ -2,6 +2,7 @@ import random
 import ./crowds { SmallAllowance, SmallSetup, Wishes }
 import ./debug_port { Burst }
 import ./load
+import ./plan
 import ./read as reads
 import ./recording { Recording, period_of, record }
 

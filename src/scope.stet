@@ -1,6 +1,7 @@
 // Watches variables, and keeps what there is to show of each.
 import ./capture { Capture, Request }
 import ./debug_port { Link }
+import ./plan
 import ./rate { Tick, every_tick, period_at }
 import ./sampler { Reading, Sampler }
 import ./strip { Axis, Mark, Strip, missed_until }
@@ -99,7 +100,7 @@ pub fn Scope.new(variables: [Variable], link: Link, axis: Axis, request: Request
 
   Scope {
     axis,
-    sampler: Sampler.new(variables, link),
+    sampler: Sampler.new(plan.plan(variables, link), variables, link),
     channels: variables.map(variable => Channel {
       variable,
       tally: Tally.new(variable.rate),
