@@ -35,15 +35,9 @@ type Merger {
   users: Map<Word, Users> = Map(),
 }
 
-pub fn whole_list(merging: Merging, variables: [Variable], link: Link) -> List<Read> {
-  claim every read in result { read.is_for(variables) }
-
-  part_of_list(List.filled_by(variables.size, index => Size(index)), merging, variables, link)
-}
-
-// Merges just the variables that have these places in the watch list.
-pub fn part_of_list(
-  take order: List<Size>,
+// Merges the variables that have these places in the watch list.
+pub fn reads_for(
+  take places: List<Size>,
   merging: Merging,
   variables: [Variable],
   link: Link,
@@ -51,8 +45,8 @@ pub fn part_of_list(
   claim every read in result { read.is_for(variables) }
 
   var merger = Merger { link, merging }
-  order.sort_by(index => (-variables[index].rate, variables[index].address))
-  for index in order { merger.add(index, variables[index]) }
+  places.sort_by(index => (-variables[index].rate, variables[index].address))
+  for index in places { merger.add(index, variables[index]) }
   merger.drafts.map(draft => draft.finish(variables, link))
 }
 
