@@ -9,14 +9,15 @@ import ./condition
 import ./debug_port { Allowance, DebugPort, Link }
 import ./grid { Step }
 import ./live
+import ./plan
 import ./probe { Probe }
 import ./rate { Tick }
-import ./rehearsal { judged_ticks }
 import ./report
 import ./sampler { Sampler }
 import ./scope { Scope }
 import ./strip { Axis }
 import ./trigger { Hold }
+import ./warnings { judged_ticks }
 import ./watch_list { Variable }
 
 // The port is used nowhere but in the one function that's proved to keep to its allowance.
@@ -112,6 +113,12 @@ fn Plot.request(self, variables: [Variable], window: Tick) -> Request? {
 // What to print, and the exit code if that succeeds.
 type Outcome { output: Text, exit_code: u8 = 0 }
 
+fn show_plan(variables: [Variable], link: Link) -> Outcome {
+  planned = plan.plan(variables, link)
+  found = warnings.for_plan(planned, variables, link, judged_ticks)
+  Outcome { output: report.plan_table(planned, link, found) }
+}
+
 fn watch(variables: [Variable], link: Link, plot: Plot) -> Outcome {
   (length, window) = plot.times()
   axis = Axis { window: ticks_in(window), columns: plot.width * chart.dots_across }
@@ -149,7 +156,7 @@ fn run(options: Options) -> Outcome {
   link = Link { allowance: options.words, setup: options.setup }
   match options.command {
     :map => Outcome { output: report.memory_map() }
-    :plan(file) => Outcome { output: report.plan_table(load(file), link, judged_ticks) }
+    :plan(file) => show_plan(load(file), link)
     :plot(file, plot) => watch(load(file), link, plot)
   }
 }

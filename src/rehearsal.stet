@@ -1,14 +1,11 @@
 // Tries a plan on a controller that never updates, to see what the schedule alone would lose.
 import ./debug_port { Burst, DebugPort, Link }
-import ./rate { Tick, period_at, ticks_per_second }
+import ./rate { Tick, period_at }
 import ./read { Read }
 import ./sampler { Reading, Sampler }
 import ./tally { Tally }
 import ./urgency { is_nonstop }
 import ./watch_list { Variable }
-
-// How much of a run `plan` judges.
-pub const judged_ticks = 10 * ticks_per_second
 
 // Its memory is all zeros, so every counter is even and stays the same.
 type Still {}

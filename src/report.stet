@@ -3,21 +3,18 @@ import unicode
 import ./capture { Capture, Finding }
 import ./chart { Height }
 import ./debug_port { Link }
-import ./fit
 import ./grid { Grid, Step }
 import ./line { Line, Piece }
 import ./load
 import ./memory { Word, address_text, word_bytes }
-import ./plan
 import ./rate { Tick, hertz_text, ticks_per_second }
-import ./read as reads
-import ./rehearsal
+import ./read as reads { Read }
 import ./scope { Channel, Scope }
 import ./symbols { Symbol }
 import ./tally { Tally }
 import ./trigger { Sample }
 import ./value { Kind }
-import ./watch_list { Variable }
+import ./warnings { Warning }
 
 // Lists the controller's variables as a watch list, for the user to cut down.
 pub fn memory_map() -> Text {
@@ -34,9 +31,8 @@ pub fn memory_map() -> Text {
   unicode.format_table(rows, [])
 }
 
-// Shows the reads, and any warnings. The last that it tries is about the first `judged` ticks.
-pub fn plan_table(variables: [Variable], link: Link, judged: Tick) -> Text {
-  planned = plan.plan(variables, link)
+// Shows the reads, what they need of the port, and the warnings.
+pub fn plan_table(planned: [Read], link: Link, warnings: [Warning]) -> Text {
   var rows: List<List<Text>> = [["Hz", "words", "bursts", "variables"]]
   for read in planned {
     rows.push([
@@ -51,29 +47,20 @@ pub fn plan_table(variables: [Variable], link: Link, judged: Tick) -> Text {
   capacity = link.allowance * ticks_per_second
   var text = unicode.format_table(rows, [:right, :right])
   text.add("\nThe reads need {hertz_text(needed)} of the port's {capacity} words a second.\n")
-  var warnings = List<Text>()
-  if load.is_overloaded(planned, link) {
-    warnings.push("That's too many, so samples will be missed.")
-  } else if load.is_crowded(planned, link) {
-    warnings.push("That leaves little room, so samples may be missed.")
-  } else if load.is_crowded_by_retries(planned, link) {
-    warnings.push(
-      "That leaves little room to read discarded values again, so samples may be missed."
-    )
-  }
-
-  too_long = fit.too_long(planned, link)
-  if not too_long.is_empty() {
-    names = too_long.join(" ")
-    warnings.push("Too long to go between the faster reads, so samples may be missed: {names}")
-  }
-
-  if warnings.is_empty() and rehearsal.misses(planned, variables, link, judged).total > 0 {
-    warnings.push("Some reads don't fit in their own periods, so samples may be missed.")
-  }
-
-  for warning in warnings { text.add("{warning}\n") }
+  for warning in warnings { text.add("{warning_text(warning)}\n") }
   text
+}
+
+fn warning_text(warning: Warning) -> Text {
+  match warning {
+    :overloaded => "That's too many, so samples will be missed."
+    :crowded => "That leaves little room, so samples may be missed."
+    :crowded_by_retries =>
+      "That leaves little room to read discarded values again, so samples may be missed."
+    :too_long(names) =>
+      "Too long to go between the faster reads, so samples may be missed: {names.join(" ")}"
+    :misses_periods => "Some reads don't fit in their own periods, so samples may be missed."
+  }
 }
 
 // Shows each burst as its address and its number of words, as in 0x1000+3.
