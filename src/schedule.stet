@@ -108,53 +108,69 @@ pub fn Schedule.fill(
     invariant words_in(packet.bursts) + @unsent(planned)
       == owed + words_of_all(planned, started.items()[old started.size..])
 
-    var attempt = @unfinished else @next_attempt(tick, planned, packet) else return
-
-    // A read that can get no better chance than this has to start, whatever it delays. If it waits
-    // for the next tick, the rest of this one is free for any that ends in it.
-    may_wait = attempt.words_sent == 0 and not has_only_urgent and not attempt.is_retry
-    if may_wait and not @reserve.fits_first_try(@jobs[attempt.read].cost, packet) {
-      attempt = @next_within(packet.room()) else return
-    }
-
-    read = planned[attempt.read]
-    if read.members.all(member => member.at >= attempt.words_sent) { attempt.sampled_at = tick }
-    if attempt.words_sent == 0 {
-      if not packet.add(read.words[0]) { return }
-      attempt.words_sent = 1
-      @dequeue(attempt)
-      started.push_back(attempt.read)
-    }
-
-    spec words = words_of(planned, attempt.read)
-    while attempt.words_sent < read.words.size {
-      invariant attempt.words_sent > 0 and words == words_of(planned, attempt.read)
-      invariant words_in(packet.bursts) + words[min(attempt.words_sent, words.size)..]
-        == owed + words_of_all(planned, started.items()[old started.size..])
-
-      if not packet.add(read.words[attempt.words_sent]) {
-        @unfinished = attempt
-        return
-      }
-
-      prove words[attempt.words_sent..]
-        == [Int(read.words[attempt.words_sent])] + words[attempt.words_sent + 1..]
-      attempt.words_sent += 1
-    }
-
-    @unfinished = none
-    if attempt.is_retry or not is_urgent(read.rate) { has_only_urgent = false }
-    if not attempt.is_retry {
-      // A read that ends in a later period than its values are from still owes that one a sample.
-      // On a crowded port it goes without, since catching up would take the others' turns.
-      served = if @is_crowded { tick } else { attempt.sampled_at }
-      @waiting.push(Timer { at: period_end(read.rate, served), read: attempt.read }, is_sooner)
-      @release(tick, planned)
-    }
+    finished = @send_next(tick, planned, has_only_urgent, edit packet, edit started) else return
+    if finished.is_retry or not is_urgent(planned[finished.read].rate) { has_only_urgent = false }
 
     // The next try has to begin a packet, or it couldn't be put off.
     if @is_stuck() { return }
   }
+}
+
+// Adds as much of the next attempt as fits to the packet, and returns it if that finishes it.
+fn Schedule.send_next(
+  edit self,
+  tick: Tick,
+  planned: [Read],
+  has_only_urgent: Bool,
+  edit packet: Packet,
+  edit started: Deque<Size>,
+) -> Attempt? {
+  claim packet.link == old packet.link
+  claim (old started).items().is_prefix_of(started.items())
+  claim words_in(packet.bursts) + @unsent(planned)
+    == words_in(old packet.bursts)
+      + (old self).unsent(planned)
+      + words_of_all(planned, started.items()[old started.size..])
+
+  spec owed = words_in(packet.bursts) + @unsent(planned)
+  var attempt = @unfinished else try @choose(tick, planned, has_only_urgent, packet)
+  read = planned[attempt.read]
+  if read.members.all(member => member.at >= attempt.words_sent) { attempt.sampled_at = tick }
+  if attempt.words_sent == 0 {
+    if not packet.add(read.words[0]) { return none }
+    attempt.words_sent = 1
+    @dequeue(attempt)
+    started.push_back(attempt.read)
+  }
+
+  spec words = words_of(planned, attempt.read)
+  while attempt.words_sent < read.words.size {
+    invariant attempt.words_sent > 0 and words == words_of(planned, attempt.read)
+    invariant words_in(packet.bursts) + words[min(attempt.words_sent, words.size)..]
+      == owed + words_of_all(planned, started.items()[old started.size..])
+
+    if not packet.add(read.words[attempt.words_sent]) {
+      @unfinished = attempt
+      return none
+    }
+
+    prove words[attempt.words_sent..]
+      == [Int(read.words[attempt.words_sent])] + words[attempt.words_sent + 1..]
+    attempt.words_sent += 1
+  }
+
+  @unfinished = none
+  if not attempt.is_retry { @await_next_period(attempt, tick, planned) }
+  attempt
+}
+
+// A read that ends in a later period than its values are from still owes that one a sample. On a
+// crowded port it goes without, since catching up would take the others' turns.
+fn Schedule.await_next_period(edit self, finished: Attempt, tick: Tick, planned: [Read]) {
+  served = if @is_crowded { tick } else { finished.sampled_at }
+  start = period_end(planned[finished.read].rate, served)
+  @waiting.push(Timer { at: start, read: finished.read }, is_sooner)
+  @release(tick, planned)
 }
 
 // More discards in a row than come of a read's tries drifting through the controller's cycle.
@@ -197,7 +213,30 @@ fn Schedule.release(edit self, tick: Tick, planned: [Read]) {
   }
 }
 
-// Returns the attempt that should start next, and leaves it in its queue.
+// Returns the attempt that should start next, and leaves it in its queue. `has_only_urgent` says
+// whether the packet has nothing but the first tries of urgent reads.
+fn Schedule.choose(
+  self,
+  tick: Tick,
+  planned: [Read],
+  has_only_urgent: Bool,
+  packet: Packet,
+) -> Attempt? {
+  claim if result is some(attempt) { attempt.words_sent == 0 }
+
+  next = try @next_attempt(tick, planned, packet)
+
+  // A read that can get no better chance than this has to start, whatever it delays. If it waits
+  // for the next tick, the rest of this one is free for any that ends in it.
+  may_wait = not has_only_urgent and not next.is_retry
+  if may_wait and not @reserve.fits_first_try(@jobs[next.read].cost, packet) {
+    return @next_within(packet.room())
+  }
+
+  next
+}
+
+// Returns the attempt whose turn it is.
 fn Schedule.next_attempt(self, tick: Tick, planned: [Read], packet: Packet) -> Attempt? {
   claim if result is some(attempt) { attempt.words_sent == 0 }
 
@@ -210,7 +249,7 @@ fn Schedule.next_attempt(self, tick: Tick, planned: [Read], packet: Packet) -> A
   @rush(@jobs[read].retry_until, tick, planned, packet) else Attempt { read, is_retry: true }
 }
 
-// Returns the attempt that should start next, of those that cost no more than `room`.
+// Returns the attempt whose turn it is, of those that cost no more than `room`.
 fn Schedule.next_within(self, room: Int) -> Attempt? {
   claim if result is some(attempt) { attempt.words_sent == 0 }
 
