@@ -39,6 +39,8 @@ pub type Sampler {
   // The words that are held, and those still to be sent, are those of the reads that have started.
   claim @transcript.words[@transcript.words.size - @fetched.size..] + @schedule.unsent(@planned)
     == words_of_all(@planned, @started.items())
+  // No read is held once it has finished.
+  claim @started.is_empty() or not @schedule.unsent(@planned).is_empty()
 
 // Whether the port really carried this reading, and of the variable that it's for.
 pub spec fn Reading.is_true(self, variables: [Variable], transcript: Transcript) -> Bool {
@@ -108,9 +110,8 @@ pub fn Sampler.tick(edit self, edit readings: List<Reading>) {
 
   spec earliest = @earliest_to_come()
   @packet.clear()
-  begins_late = @schedule.is_stuck() and @started.is_empty()
-  @schedule.fill(@now, @planned, edit @packet, edit @started)
-  padding = if begins_late { @packet.pad_start() } else { 0 }
+  padding = @schedule.fill(@now, @planned, edit @packet, edit @started)
+  prove padding == 0 or @fetched.is_empty()
   DebugPort.transfer(@packet.bursts, edit @fetched)
   @transcript = proof_only(
     Transcript {
@@ -152,15 +153,21 @@ pub fn Sampler.tick(edit self, edit readings: List<Reading>) {
     }
 
     if has_discarded {
-      @schedule.retry(index, period_end(read.rate, @now))
+      @schedule.note_discarded(index, period_end(read.rate, @now))
     } else {
-      @schedule.cancel_retry(index)
+      @schedule.note_kept(index)
     }
 
     delivered = end
     @started.pop_front()
   }
 
+  prove if @started.first() is some(index) {
+    words_of_all(@planned, @started.items())
+      == words_of(@planned, index) + words_of_all(@planned, @started.items()[1..])
+  }
+
+  prove @started.is_empty() or not unsent.is_empty()
   @fetched.remove_range(0, delivered)
   @fetched_at.remove_range(0, delivered)
   @given = proof_only(@given + readings[old readings.size..])

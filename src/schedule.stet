@@ -7,11 +7,15 @@
 //
 // Retries take turns when no other read can start. One that's running out of time may be rushed
 // ahead of a read that's due later.
+//
+// A lone read that keeps being discarded begins late in its tick, behind words that are only
+// padding. src/late_start.stet says when and why.
 import ./debug_port { Link, Packet, words_in }
+import ./fit { Reserve }
+import ./late_start { LateStart }
 import ./load
 import ./rate { Tick, every_tick, period_end }
 import ./read as reads { Read, words_of, words_of_all }
-import ./fit { Reserve }
 import ./urgency { is_nonstop, is_urgent }
 
 // A read's place in the plan, and when it's released or due.
@@ -42,8 +46,7 @@ pub type Schedule {
   retries: List<Size> = [],       // in the order they were asked for
   paid_off_at: Tick = 0,          // when the retries that were rushed are paid for
   unfinished: Attempt? = none,
-  is_lone_and_long: Bool,  // whether there's one read, and it doesn't fit in a tick
-  discards: Size = 0,      // how many reads in a row had a value discarded, or more once it's stuck
+  late_start: LateStart,
 }
   claim if @unfinished is some(attempt) { attempt.words_sent > 0 }
 
@@ -61,13 +64,13 @@ pub fn Schedule.new(planned: [Read], link: Link) -> Schedule {
   puts_nonstop_first = load.has_room(planned, link) and planned.any(read => is_nonstop(read.rate))
   reserve = Reserve.new(if puts_nonstop_first or not is_crowded { planned } else { [] }, link)
   idle_words = load.idle_words(planned, link)
-  is_lone_and_long = planned is [only] and reads.cost(only.words, link.setup) > link.allowance
+  late_start = LateStart.new(planned, link)
   var schedule = Schedule {
     is_crowded,
     puts_nonstop_first,
     reserve,
     idle_words,
-    is_lone_and_long,
+    late_start,
     jobs: [],
   }
 
@@ -81,20 +84,25 @@ pub fn Schedule.new(planned: [Read], link: Link) -> Schedule {
 }
 
 // Fills this tick's empty packet, and appends each read that starts in it to `started`. The words
-// of one read follow those of the one before, from one packet to the next.
+// of one read follow those of the one before, from one packet to the next. Returns how many words
+// of padding the packet begins with.
 pub fn Schedule.fill(
   edit self,
   tick: Tick,
   planned: [Read],
   edit packet: Packet,
   edit started: Deque<Size>,
-) {
+) -> Size {
   claim packet.link == old packet.link
+
+  // Padding never comes in the middle of a read.
+  claim result <= words_in(packet.bursts).size
+  claim result == 0 or (old self).unsent(planned).is_empty()
 
   // The packet goes on with the read that was cut short, and then has the words of those that
   // started. None is skipped, repeated or out of order, in a first try or in a retry.
   claim (old started).items().is_prefix_of(started.items())
-  claim words_in(packet.bursts) + @unsent(planned)
+  claim words_in(packet.bursts)[result..] + @unsent(planned)
     == words_in(old packet.bursts)
       + (old self).unsent(planned)
       + words_of_all(planned, started.items()[old started.size..])
@@ -103,21 +111,26 @@ pub fn Schedule.fill(
   @release(tick, planned)
   @drop_late_retries(tick)
   var has_only_urgent = true
+  if @late_start is :on {
+    // Each packet has just one try, since only a try that begins a packet can be put off.
+    is_new_try = @unfinished is none
+    _ = @send_next(tick, planned, has_only_urgent, edit packet, edit started)
+    return if is_new_try { packet.pad_start() } else { 0 }
+  }
+
   loop {
     invariant (old started).items().is_prefix_of(started.items())
     invariant words_in(packet.bursts) + @unsent(planned)
       == owed + words_of_all(planned, started.items()[old started.size..])
 
-    finished = @send_next(tick, planned, has_only_urgent, edit packet, edit started) else return
+    finished = @send_next(tick, planned, has_only_urgent, edit packet, edit started) else return 0
     if finished.is_retry or not is_urgent(planned[finished.read].rate) { has_only_urgent = false }
-
-    // The next try has to begin a packet, or it couldn't be put off.
-    if @is_stuck() { return }
   }
 }
 
 // Adds as much of the next attempt as fits to the packet, and returns it if that finishes it.
-fn Schedule.send_next(
+// This and its two helpers are inline, since calling them slows a rehearsal by a twentieth.
+inline fn Schedule.send_next(
   edit self,
   tick: Tick,
   planned: [Read],
@@ -166,23 +179,16 @@ fn Schedule.send_next(
 
 // A read that ends in a later period than its values are from still owes that one a sample. On a
 // crowded port it goes without, since catching up would take the others' turns.
-fn Schedule.await_next_period(edit self, finished: Attempt, tick: Tick, planned: [Read]) {
+inline fn Schedule.await_next_period(edit self, finished: Attempt, tick: Tick, planned: [Read]) {
   served = if @is_crowded { tick } else { finished.sampled_at }
   start = period_end(planned[finished.read].rate, served)
   @waiting.push(Timer { at: start, read: finished.read }, is_sooner)
   @release(tick, planned)
 }
 
-// More discards in a row than come of a read's tries drifting through the controller's cycle.
-const patience = 64
-
-// Whether a lone read has shown that it's too slow if it begins when it can. From then on it begins
-// as late in a tick as it can, which ends it no later, and leaves less time for an update.
-pub fn Schedule.is_stuck(self) -> Bool { @is_lone_and_long and @discards >= patience }
-
-// Asks for a read to be made again, if there's room before the tick `until`.
-pub fn Schedule.retry(edit self, read: Size, until: Tick) {
-  @discards += 1
+// Takes note that a read had a value discarded. It's made again if there's room before `until`.
+pub fn Schedule.note_discarded(edit self, read: Size, until: Tick) {
+  @late_start = @late_start.after_discarded()
   edit job = @jobs[read]
 
   // The queue is searched in every tick, so it's no place for a read that would never leave it.
@@ -192,9 +198,10 @@ pub fn Schedule.retry(edit self, read: Size, until: Tick) {
   job.is_in_retries = true
 }
 
-pub fn Schedule.cancel_retry(edit self, read: Size) {
+// Takes note that a read had no value discarded, so any retry that's waiting for it is of no use.
+pub fn Schedule.note_kept(edit self, read: Size) {
+  @late_start = @late_start.after_kept()
   @jobs[read].retry_until = 0
-  if not @is_stuck() { @discards = 0 }
 }
 
 // Makes ready the reads whose periods have begun.
@@ -215,7 +222,7 @@ fn Schedule.release(edit self, tick: Tick, planned: [Read]) {
 
 // Returns the attempt that should start next, and leaves it in its queue. `has_only_urgent` says
 // whether the packet has nothing but the first tries of urgent reads.
-fn Schedule.choose(
+inline fn Schedule.choose(
   self,
   tick: Tick,
   planned: [Read],
