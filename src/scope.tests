@@ -1,6 +1,7 @@
 // These tests watch the simulated controller itself, through its real port.
 import ./controller { Controller }
 import ./debug_port { DebugPort }
+import ./lists { two_fast }
 import ./probe { Probe }
 import ./recording { record }
 
@@ -60,8 +61,6 @@ fn missed(list: Str, seed: u64 = 1) -> List<Size> {
   with DebugPort = Probe.new(link, seed) { scope.run_until(2000) }
   scope.channels.map(channel => channel.tally.missed(scope.now()))
 }
-
-const two_fast = "current 0x2004 i16 1000\nspeed 0x1034 f32 1000\n"
 
 // The first values of the block that has its counter at `block`.
 fn doubles(block: Int, count: Size, hertz: Int) -> Text {
