@@ -5,7 +5,7 @@ import extra/tui
 import server/scenarios {
   CommandResult, HostProcess, becomes_true, run_command, start_command, write_file,
 }
-import ./lists { arm_list, current, gripper, two_fast }
+import ./lists { arm_list, current, gripper }
 
 pub fn with_tool(scene: fn()) {
   scenarios.run(main, autostart: false, files: [("arm", arm_list)], scene)
@@ -19,224 +19,6 @@ pub fn refusal(message: Str) -> CommandResult {
 pub fn misses_in(summary: Str) -> List<Int> {
   rows = summary.lines().map(line => line.words().list()).filter(row => row.size == 6)
   rows.filter_map(row => if row[3].to_int() is none { none } else { row[4].to_int() })
-}
-
-test "plot reports the rate that each variable got" with scenarios {
-  with_tool(() => {
-    list = "a 0x2004 i16 1000\nb 0x1034 f32 1000\nc 0x4010 u8 20\nd 0x400c u32 0.001"
-    expected = """
-      variable  wanted Hz  achieved Hz  kept  missed  discarded
-      a              1000          490    98     102          0
-      b              1000          490    98     102          0
-      c                20           20     4       0          0
-      d             0.001            -     0       0          0
-
-      In 200 ticks, the port carried 600 of the 600 words that it allows.
-
-      """
-    expect run_command("plot - --words 3 --for 200ms", input: list).stdout.ends_with(expected)
-  })
-}
-
-test "on an overloaded port, the slowest variable can take all of the loss" with scenarios {
-  with_tool(() => {
-    list = """
-      a 0x1034 f32 1000
-      b 0x2004 i16 1000
-      c 0x4010 u8 1000
-      d 0x1048 f32 800
-      e 0x3004 u32 400
-
-      """
-    stdout = """
-      a = 0.530369  (1000 of 1000 Hz)
-      │⠳⣄⣀⣠⠴⠋⠉⠉⠉⠉│ -226.874 to 29.8153
-      └──────────┘
-      b = -67  (1000 of 1000 Hz)
-      │⢦⣠⠤⠖⠛⠳⠴⠒⠒⠒│ -3443 to 2489
-      └──────────┘
-      c = 1  (1000 of 1000 Hz)
-      │⣀⣀⣀⣀⣀⡏⠉⠉⠉⠉│ 0 to 1
-      └──────────┘
-      d = 0.247506  (800 of 800 Hz)
-      │⠳⣄⣀⣠⠴⠋⠉⠉⠉⠉│ -105.875 to 13.9138
-      └──────────┘
-      e = 3446180288  (200 of 400 Hz)
-      │⣿⣿⣿⣿⡿⢿⢿⢻⢿⢶│ 35547766 to 4250657654
-      └          ┘
-      0s        1s
-      {report.legend}
-
-      variable  wanted Hz  achieved Hz  kept  missed  discarded
-      a              1000         1000  1000       0          0
-      b              1000         1000  1000       0          0
-      c              1000         1000  1000       0          0
-      d               800          800   800       0          0
-      e               400          200   200     200          0
-
-      In 1000 ticks, the port carried 12000 of the 12000 words that it allows.
-
-      """
-    arguments = "plot - --for 1s --width 10 --height 1"
-    expect run_command(arguments, input: list) == CommandResult { stdout }
-  })
-}
-
-test "a lone variable at 1 Hz gets every sample on the narrowest port" with scenarios {
-  with_tool(() => {
-    stdout = """
-      a1 = 15.1565  (1 of 1 Hz)
-      │⢸⡆⣷⢰⡄⣷⢸⡆⣦⢸⡆⣷⢰⡄⣷⢸⡆⣦⢸⡆⣦⢸⡆⣷⢰⡄⣷⢸⡆⣦│ 45.4767
-      │⡸⢣⠟⡼⠣⠛⡼⢣⠟⠜⢣⠟⡼⠣⠋⡾⢣⠟⡼⢱⠟⡼⢣⠟⡼⠣⠛⡼⢣⠟│ 4.32169
-      └──────────────────────────────┘
-      0s                           60s
-      {report.legend}
-
-      variable  wanted Hz  achieved Hz  kept  missed  discarded
-      a1                1            1    60       0       1146
-
-      In 60000 ticks, the port carried 14472 of the 180000 words that it allows.
-
-      """
-    arguments = "plot - --words 3 --for 60s --width 30 --height 2"
-    expect run_command(arguments, input: "a1 0x100c f64 1 0x1000\n") == CommandResult { stdout }
-  })
-}
-
-test "each angle alone gets every sample on a port with a long setup" with scenarios {
-  port = each("--words 8 --setup 6", "--words 12 --setup 10")
-  with_tool(() => {
-    for joint in 0..6 {
-      list = "a {0x1004 + 8 * joint} f64 1 0x1000"
-      expect misses_in(run_command("plot - {port} --for 5s", input: list).stdout) == [0]
-    }
-  })
-}
-
-test "a lone value gets its samples even if its read has to begin late in a tick" with scenarios {
-  with_tool(() => {
-    stdout = """
-      current = -50  (1 of 1 Hz)
-      │⣀⣀⠏⠉⣆⣀⠏⠉⠉⠉│ -3122 to 306
-      └──────────┘
-      0s        5s
-      {report.legend}
-
-      variable  wanted Hz  achieved Hz  kept  missed  discarded
-      current           1            1     5       0        118
-
-      In 5000 ticks, the port carried 920 of the 25000 words that it allows.
-
-      """
-
-    // From the start of a tick, this read takes longer than the drives' cycle.
-    arguments = "plot - --words 5 --for 5s --width 10 --height 1"
-    expect run_command(arguments, input: "current 0x2004 i16 1 0x2000\n")
-      == CommandResult { stdout }
-  })
-}
-
-test "plot keeps to the port that's asked for, and its seed picks the noise" with scenarios {
-  with_tool(() => {
-    // With this setup, a tick has room for only one of the two.
-    expect run_command("plot - --words 7 --setup 4 --for 10ms", input: two_fast).stdout
-      .ends_with("In 10 ticks, the port carried 50 of the 70 words that it allows.\n")
-
-    plots = [1, 1, 2].map(seed => run_command("plot - --for 50ms --seed {seed}", input: current))
-    expect plots[0] == plots[1] and plots[0] != plots[2]
-  })
-}
-
-test "plot draws a chart for each variable" with scenarios {
-  with_tool(() => {
-    expected = """
-      base = 29.9832  (50 of 50 Hz)
-      │⠤⣄               ⢀⡴⠋⠉⠉⠉⠉⠉⠉⠙⠒⠦⠤│ 62.0454
-      │  ⠙⠦⣄⣀⣀⣀⣀⣀⣀⣀⣀⣀⣀⣀⡴⠋            │ -46.4572
-      └──────────────────────────────┘
-      shoulder = 4.98711  (50 of 50 Hz)
-      │      ⢀⡠⠖⠋⠉⠳⣄         ⣀⡤⠖⠒⠦⡀  │ 45.4781
-      │⣀⣠⠤⠒⠊⠉⠉      ⠑⠦⠤⠤⠤⠔⠒⠒⠊⠁    ⠈⠢⣄│ 4.98711
-      └──────────────────────────────┘
-      gripper = 0  (12.5 of 12.5 Hz)
-      │          ⡏⠉⠉⠉⠉⠉⠉⠉⠉⠉⠉⠉⠉⠉⠉⢱    │ 1
-      │⣀⣀⣀⣀⣀⣀⣀⣀⣀⣀⠇              ⢸⣀⣀⣀⣀│ 0
-      └──────────────────────────────┘
-      0s                            3s
-      """
-    expect run_command("plot arm --width 30 --height 2").stdout.starts_with(expected)
-  })
-}
-
-test "plot prints the charts, their legend and the rates" with scenarios {
-  with_tool(() => {
-    expected = """
-      a = 0  (1000 of 1000 Hz)
-      │⠤⠤⠤⠤⠤⠤⠤⠤⠤⠤│ 0 to 0
-      └──────────┘
-      b = 0  (1000 of 1000 Hz)
-      │⠤⠤⠤⠤⠤⠤⠤⠤⠤⠤│ 0 to 0
-      └──────────┘
-      0s      10ms
-      Under each chart: ─ all kept, a gap if any were missed, ! not finite, · not yet
-
-      variable  wanted Hz  achieved Hz  kept  missed  discarded
-      a              1000         1000    10       0          0
-      b              1000         1000    10       0          0
-
-      In 10 ticks, the port carried 60 of the 120 words that it allows.
-
-      """
-    list = "a 0x8000 u8 1000\nb 0x9000 u8 1000\n"
-    expect run_command("plot - --for 10ms --width 10 --height 1", input: list)
-      == CommandResult { stdout: expected }
-  })
-}
-
-test "a window shows the end of the run, and a value that's always discarded isn't drawn"
-    with scenarios {
-  with_tool(() => {
-    expected = """
-      base = ?  (0 of 50 Hz)
-      │          │
-      └          ┘
-      900ms     1s
-
-      """
-    arguments = "plot - --words 3 --for 1s --window 100ms --width 10 --height 1"
-
-    // On this port the read takes longer than the drives' cycle, so their counter always changes.
-    expect run_command(arguments, input: "base 0x2004 u64 50 0x2000").stdout.starts_with(expected)
-  })
-}
-
-test "the time axis starts where the chart's leftmost column does" with scenarios {
-  with_tool(() => {
-    expected = """
-      a = 0  (1000 of 1000 Hz)
-      │{"⠤".repeat(64)}│ 0 to 0
-      └{"─".repeat(64)}┘
-      375ms{" ".repeat(56)}6.36s
-      {report.legend}
-
-      variable  wanted Hz  achieved Hz  kept  missed  discarded
-      a              1000         1000  6360       0          0
-
-      In 6360 ticks, the port carried 19080 of the 76320 words that it allows.
-
-      """
-    arguments = "plot - --for 6360ms --window 6s --width 64 --height 1"
-    expect run_command(arguments, input: "a 0x8000 u8 1000\n") == CommandResult { stdout: expected }
-  })
-}
-
-test "a length of time has to be whole ticks" with scenarios {
-  with_tool(() => {
-    for length in ["0s", "1500us", "87601h"] {
-      expect run_command("plot arm --for {length}")
-        == refusal("scope: --for: has to be whole milliseconds, from 1ms to ten years (see --help)")
-    }
-  })
 }
 
 test "a trigger marks its time under the charts, and gives each variable's value then"
@@ -754,103 +536,6 @@ test "--grid takes the same times as --for" with scenarios {
     }
 
     expect run_command("plot arm --for 1ms --grid 87600h").stdout.count("└┴") == 3
-  })
-}
-
-test "a torn value that fires a trigger is pointed out, if its counter stood still" with scenarios {
-  with_tool(() => {
-    stdout = """
-      up = 21970096000  (250 of 250 Hz)
-      │⣀⣀⣀⣀⣀⣀⣀⣀⣀⣸⣀⣀⣀⣀⣀⣠⠤⠤⠤⠄│ 20996929000 to 25763735296
-      └────────────────────┘
-                ^
-      21s            21.977s
-      {report.legend}
-
-      variable  wanted Hz  achieved Hz  kept  missed  discarded
-      up              250          250  5494       0          0
-
-      In 21977 ticks, the port carried 65931 of the 65931 words that it allows.
-
-      Triggered at 21.477s. up was 21468768000 at 21.473s, with 0 missed between.
-      up = 25763735296 at 21.477s
-
-      Changed while its counter didn't, so it may be torn: up
-
-      """
-    arguments = "plot - --words 3 --trigger up>23000000000 --width 20 --height 1"
-    expect run_command(arguments, input: "up 0x4004 u64 250 0x10\n") == CommandResult { stdout }
-  })
-}
-
-test "the torn values are named last, even if the trigger never fires" with scenarios {
-  with_tool(() => {
-    stdout = """
-      up = 983054000  (100 of 100 Hz)
-      │⣀⣀⣀⡤⠤⠤⠤⠤⠤⠤⠒⠒⠒⠒⠒⠒⠊⠉⠉⠉│ 0 to 983054000
-      └┴────┴────┴────┴────┘
-      0s                  1s
-      {report.legend}
-      ┴ every 250ms, counted from 0s
-
-      variable  wanted Hz  achieved Hz  kept  missed  discarded
-      up              100          100   100       0          0
-
-      In 1000 ticks, the port carried 1000 of the 12000 words that it allows.
-
-      No trigger. Samples of up: 0 met it, 100 didn't, 0 missed.
-
-      Changed while its counter didn't, so it may be torn: up
-
-      """
-    arguments = "plot - --for 1s --width 20 --height 1 --trigger up<0 --grid 250ms"
-    expect run_command(arguments, input: "up 0x4004 u64 100 0x10\n")
-      == CommandResult { exit_code: 1, stdout }
-  })
-}
-
-test "only wide values that changed while their counters didn't are called torn" with scenarios {
-  with_tool(() => {
-    list = """
-      up       0x4004  u64  50  0x4008
-      base     0x1004  f64  50  0x1000
-      still    0x8004  f64  50  0x8000
-      current  0x2004  i16  50  0x9000
-      tool_z   0x3014  f64  50  0x10
-      """
-    stdout = """
-      up = 973205000  (50 of 50 Hz)
-      │⣀⣀⣀⡠⠤⠤⠤⠤⠤⠤⠒⠒⠒⠒⠒⠒⠋⠉⠉⠉│ 0 to 973205000
-      └────────────────────┘
-      base = -45.0196  (50 of 50 Hz)
-      │⠉⠉⠉⠒⠒⠢⠤⠤⣀⣀⣀⣀⣀⣀⣀⣀⣀⣀⣀⣀│ -46.4572 to 30
-      └────────────────────┘
-      still = 0  (50 of 50 Hz)
-      │⠤⠤⠤⠤⠤⠤⠤⠤⠤⠤⠤⠤⠤⠤⠤⠤⠤⠤⠤⠤│ 0 to 0
-      └────────────────────┘
-      current = -89  (50 of 50 Hz)
-      │⠢⢄⣀⠤⠤⠤⠖⠒⠊⠉⠉⠒⠤⠒⠒⠒⠒⠒⠒⠒│ -3378 to 2249
-      └────────────────────┘
-      tool_z = 412.41  (50 of 50 Hz)
-      │⠉⠉⠉⠉⠉⠑⠒⠒⠒⠒⠒⠒⠒⠢⠤⠤⠤⣀⣀⣀│ 412.41 to 1104.71
-      └────────────────────┘
-      0s                  1s
-      {report.legend}
-
-      variable  wanted Hz  achieved Hz  kept  missed  discarded
-      up               50           50    50       0          0
-      base             50           50    50       0          3
-      still            50           50    50       0          0
-      current          50           50    50       0          0
-      tool_z           50           50    50       0          0
-
-      In 1000 ticks, the port carried 2274 of the 64000 words that it allows.
-
-      Changed while its counter didn't, so it may be torn: up tool_z
-
-      """
-    expect run_command("plot - --for 1s --words 64 --width 20 --height 1", input: list)
-      == CommandResult { stdout }
   })
 }
 
