@@ -6,22 +6,44 @@ import ./debug_port { Burst, DebugPort, Link }
 import ./plan
 import ./rate { Rate }
 import ./read as reads { Read }
-import ./recording { Recording, period_of }
+import ./recording { Recording, period_of, record }
+import ./sampler { fit_separately }
 import ./watch_list { Variable }
 
 // The fast variables are the only ones from this word on.
 const fast_words = 2000
 
+// The ticks that are judged, and a run in which any read that began in them has ended.
+const ticks = 200
+const longer_run = ticks + 10
+
 // What a tick left of the port's allowance, and whether only the fast variables used it.
 type Leftover { idle: Int, is_quiet: Bool }
 
 // A controller whose counters are odd just when the test says.
-type Restless { link: Link, odd: List<Int> = [], ticks: List<Leftover> = [] }
+type Restless {
+  link: Link,
+  odd: List<Int> = [],             // the counters that are odd now
+  unlucky: List<Variable> = [],    // their counters are odd at the first look in each period
+  looks: Set<(Int, Int)> = Set(),  // each of those counters, and a period that has had that look
+  ticks: List<Leftover> = [],
+}
+
+fn Restless.look_at(edit self, word: Int) -> u32 {
+  var is_odd = @odd.has(word)
+  if @unlucky.first_where(variable => variable.counter == word) is some(variable) {
+    look = (word, period_of(variable, @ticks.size))
+    if not @looks.has(look) { is_odd = true }
+    @looks.add(look)
+  }
+
+  u32(Int(is_odd))
+}
 
 Restless is DebugPort {
   fn transfer(edit self, bursts: [Burst], edit words: List<u32>) {
     for burst in bursts {
-      for word in burst.first..burst.first + burst.count { words.push(u32(Int(@odd.has(word)))) }
+      for word in burst.first..burst.first + burst.count { words.push(@look_at(word)) }
     }
 
     idle = @link.allowance - bursts.sum(burst => @link.setup + burst.count)
@@ -93,20 +115,30 @@ fn fits(read: Read, idle: Int, next: Int, setup: Size) -> Bool {
   }
 }
 
-const ticks = 200
-
-// Runs the sampler for longer than `ticks`, so that any read that began in them has ended. In each
-// tick, each counter is odd by this chance.
-fn run(variables: [Variable], link: Link, odds: Percent, seed: u64) -> (Recording, List<Leftover>) {
+// In each tick, each counter is odd by this chance.
+fn run(
+  variables: [Variable],
+  link: Link,
+  length: Size,
+  odds: Percent,
+  seed: u64,
+) -> (Recording, List<Leftover>) {
   counters =
     Set.of(variables.filter_map(variable => variable.counter.map(word => Int(word)))).keys()
   var port = Restless { link }, recorded = Recording.new(variables, link), rng = random.new(seed)
-  for _ in 0..ticks + 10 {
+  for _ in 0..length {
     port.odd = counters.filter(_ => rng.below(100) < odds)
     with DebugPort = edit port { recorded.tick() }
   }
 
   (recorded, port.ticks)
+}
+
+test "retries make up for discarded values" {
+  (recorded, _) =
+    run(watch_list.parse("a 4 f64 20 0"), Link { allowance: 12, setup: 2 }, 1000, 60, 1)
+  expect recorded.readings.count(reading => reading.level is none) > 10
+  expect recorded.periods_kept(0).size == 20
 }
 
 // `spare` is the longest burst that fits beside the fast variables.
@@ -120,7 +152,7 @@ fn expect_no_room_was_wasted(
 ) {
   variables = variables_for(blocks, fast)
   link = Link { allowance: fast.size * (setup + 1) + setup + spare, setup }
-  (recorded, leftovers) = run(variables, link, odds, seed)
+  (recorded, leftovers) = run(variables, link, longer_run, odds, seed)
   var last_in_period = Map<(Int, Int), Size>()
   for at, reading in recorded.readings {
     last_in_period[(reading.index, period_of(variables[reading.index], reading.tick))] = at
@@ -167,7 +199,7 @@ test "on a port with room for everything, a value is read again in each tick unt
   seed: u64,
 ) {
   variables = variables_for(blocks, fast)
-  (recorded, _) = run(variables, Link { allowance: 500, setup }, odds, seed)
+  (recorded, _) = run(variables, Link { allowance: 500, setup }, longer_run, odds, seed)
   for index, variable in variables {
     own = recorded.readings_of(index)
     periods = own.chunks_by(reading => period_of(variable, reading.tick)).list()
@@ -228,4 +260,57 @@ test "merged values that are discarded again and again don't wait for slower one
     expect recorded.periods_kept(index).first_items(ended)
       == List.filled_by(ended, period => period)
   }
+}
+
+// A checked value, which is either next to its counter or a separate burst away.
+type Checked { is_wide: Bool, is_far: Bool }
+type FewChecked = List<Checked> where it.size <= 12
+type LittleSpare = Int where 1 <= it <= 8
+
+fn Checked.variable(self, counter: Int, rate: Rate) -> Variable {
+  address = 4 * (counter + if @is_far { 10 } else { 1 })
+  Variable { name: "v", address, kind: if @is_wide { :u64 } else { :u32 }, rate, counter }
+}
+
+test "a discarded value that fits between the fast reads is read again in time" (
+  quick: Checked,
+  slow: FewChecked,
+  fast_count: Count,
+  setup: SmallSetup,
+  spare: LittleSpare,
+) {
+  link = Link { allowance: fast_count * (setup + 1) + setup + spare, setup }
+  fast = List.filled_by(fast_count, at => {
+    Variable { name: "f", address: 8000 + 80 * at, kind: :u32, rate: 1_000_000, counter: none }
+  })
+
+  // Two tries at each of these take well under half of the ticks.
+  var variables = [quick.variable(0, 50_000)] + fast
+  for at, checked in slow { variables.push(checked.variable(100 + 100 * at, 5_000)) }
+
+  recorded = with DebugPort = Restless { link, unlucky: variables } { record(variables, link, 400) }
+  for index, variable in variables {
+    if variable.counter is none or not fit_separately(fast + [variable], link) { continue }
+    expect recorded.periods_kept(index)
+      == List.filled_by(period_of(variable, 400), period => period)
+  }
+}
+
+// How many values each variable gets in a second on this port.
+fn kept_on(variables: [Variable], take port: Restless) -> List<Int> {
+  link = port.link
+  recorded = with DebugPort = take port { record(variables, link, 1000) }
+  List.filled_by(variables.size, index => recorded.periods_kept(index).size)
+}
+
+test "a variable that's always discarded takes no samples from the others" {
+  variables = watch_list.parse("hopeless 4 f64 100 0\nfast 400 u32 1000\nslow 800 u32 300")
+  port = Restless { link: Link { allowance: 12, setup: 2 }, odd: [0] }
+  expect kept_on(variables, port) == [0, 1000, 300]
+}
+
+test "a variable that's always discarded leaves the others room for their retries" {
+  variables = watch_list.parse("fast 8000 u32 1000\nhopeless 4 f64 250 0\nslow 404 f64 10 400")
+  port = Restless { link: Link { allowance: 9, setup: 2 }, odd: [0], unlucky: variables }
+  expect kept_on(variables, port) == [1000, 0, 10]
 }

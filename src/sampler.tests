@@ -70,10 +70,10 @@ fn run(
   (bench, recorded)
 }
 
-// How many values each variable in a watch list gets in a second.
-fn kept_in_a_second(list: Str, allowance: debug_port.Allowance, stride: Size) -> List<Int> {
+// How many values each variable in a watch list gets in a second, with no updates.
+fn kept_in_a_second(list: Str, allowance: debug_port.Allowance) -> List<Int> {
   variables = watch_list.parse(list) catch _ { panic("the list doesn't parse") }
-  (_, recorded) = run(variables, Link { allowance, setup: 2 }, 1000, stride)
+  (_, recorded) = run(variables, Link { allowance, setup: 2 }, 1000, 0)
   List.filled_by(variables.size, index => recorded.periods_kept(index).size)
 }
 
@@ -141,7 +141,7 @@ fn each_alone(variables: [Variable], link: Link) -> List<Read> {
   variables.flat_map(variable => plan.plan([variable], link))
 }
 
-fn fit_separately(variables: [Variable], link: Link) -> Bool {
+pub fn fit_separately(variables: [Variable], link: Link) -> Bool {
   fit_together(each_alone(variables, link), link)
 }
 
@@ -287,99 +287,19 @@ test "no variable starves, however slow the port" (
 }
 
 test "a port that's exactly full misses nothing" {
-  expect kept_in_a_second("a 0 u32 1000\nb 40 u32 500\nc 80 u32 500", 6, 0) == [1000, 500, 500]
+  expect kept_in_a_second("a 0 u32 1000\nb 40 u32 500\nc 80 u32 500", 6) == [1000, 500, 500]
 }
 
 test "a read that ends in its next period is made again for that one" {
-  expect kept_in_a_second("a 4 u64 750 0\nb 404 f64 100 400", 12, 0) == [750, 100]
+  expect kept_in_a_second("a 4 u64 750 0\nb 404 f64 100 400", 12) == [750, 100]
 }
 
 test "a short read isn't held up by a long one that's waiting for a fresh tick" {
   list = "a 12 f64 800 0\nb 200 i16 100\nc 420 f64 100 400\nd 800 u8 10"
-  expect kept_in_a_second(list, 12, 0) == [800, 100, 100, 10]
+  expect kept_in_a_second(list, 12) == [800, 100, 100, 10]
 }
 
 test "1000 Hz variables that overload a port lose equal shares, and leave much slower ones theirs" {
   list = "a 0 u32 1000\nb 40 u32 1000\nc 80 u32 1000\nd 120 u32 50\ne 160 u32 2"
-  expect kept_in_a_second(list, 3, 0) == [316, 316, 316, 50, 2]
-}
-
-test "retries make up for discarded values" {
-  variables = watch_list.parse("a 4 f64 20 0")
-  (_, recorded) = run(variables, Link { allowance: 12, setup: 2 }, 1000, 8)
-  expect recorded.readings.count(reading => reading.level is none) > 10
-  expect recorded.periods_kept(0).size == 20
-}
-
-// A controller that's in the middle of an update at the first try for a value in each of its
-// periods, and never after that. Each value has its own counter.
-type Unlucky {
-  variables: List<Variable>,
-  always_odd: Int? = none,
-  tick: Int = 0,
-  looks: Map<(Int, Int), Int> = Map(),
-}
-
-Unlucky is DebugPort {
-  fn transfer(edit self, bursts: [Burst], edit words: List<u32>) {
-    for burst in bursts {
-      for word in burst.first..burst.first + burst.count {
-        owner = @variables.first_where(variable => variable.counter == word)
-        period = owner.map(variable => period_of(variable, @tick)) else 0
-        edit looks = @looks.get_or_insert((word, period), 0)
-        looks += 1
-        words.push(if looks == 1 or word == @always_odd { 1 } else { 0 })
-      }
-    }
-
-    @tick += 1
-  }
-}
-
-// A checked value, which is either next to its counter or a separate burst away.
-type Checked { is_wide: Bool, is_far: Bool }
-type FewChecked = List<Checked> where it.size <= 12
-type FastCount = Int where 1 <= it <= 3
-type Spare = Int where 1 <= it <= 8
-
-fn Checked.variable(self, counter: Int, rate: rate.Rate) -> Variable {
-  address = 4 * (counter + if @is_far { 10 } else { 1 })
-  Variable { name: "v", address, kind: if @is_wide { :u64 } else { :u32 }, rate, counter }
-}
-
-test "a discarded value that fits between the fast reads is read again in time" (
-  quick: Checked,
-  slow: FewChecked,
-  fast_count: FastCount,
-  setup: SmallSetup,
-  spare: Spare,
-) {
-  link = Link { allowance: fast_count * (setup + 1) + setup + spare, setup }
-  fast = List.filled_by(fast_count, at => {
-    Variable { name: "f", address: 8000 + 80 * at, kind: :u32, rate: 1_000_000, counter: none }
-  })
-
-  // Two tries at each of these take well under half of the ticks.
-  var variables = [quick.variable(0, 50_000)] + fast
-  for at, checked in slow { variables.push(checked.variable(100 + 100 * at, 5_000)) }
-
-  recorded = with DebugPort = Unlucky { variables } { record(variables, link, 400) }
-  for index, variable in variables {
-    if variable.counter is none or not fit_separately(fast + [variable], link) { continue }
-    expect recorded.periods_kept(index)
-      == List.filled_by(period_of(variable, 400), period => period)
-  }
-}
-
-test "a variable that's always discarded takes no samples from the others" {
-  list = "hopeless 4 f64 100 0\nfast 400 u32 1000\nslow 800 u32 300"
-  expect kept_in_a_second(list, 12, 1_000_000) == [0, 1000, 300]
-}
-
-test "a variable that's always discarded leaves the others room for their retries" {
-  variables = watch_list.parse("fast 8000 u32 1000\nhopeless 4 f64 250 0\nslow 404 f64 10 400")
-  link = Link { allowance: 9, setup: 2 }
-  recorded = with DebugPort = Unlucky { variables, always_odd: 0 } { record(variables, link, 1000) }
-  kept = List.filled_by(3, index => recorded.periods_kept(index).size)
-  expect kept == [1000, 0, 10]
+  expect kept_in_a_second(list, 3) == [316, 316, 316, 50, 2]
 }
