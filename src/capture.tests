@@ -168,8 +168,7 @@ test "a triggered run prints what a plain one does, and then what its readings c
   after: Span,
   seed: u64,
 ) {
-  unnamed = crowds.variables_for(wishes)
-  variables = List.filled_by(unnamed.size, index => Variable { ..unnamed[index], name: "v{index}" })
+  variables = crowds.variables_for(wishes)
   check(variables, crowds.link_for(payload, setup), Axis { window, columns: 14 }, after, seed)
 }
 

@@ -24,17 +24,24 @@ pub table Pace | rate: Rate {
 pub data Wish { address: NearAddress, kind: Kind, pace: Pace, counter: NearWord, is_checked: Bool }
 pub type Wishes = List<Wish> where it.size <= 12
 
+fn Wish.variable(self) -> Variable {
+  is_checked = @is_checked or @address % 4 + @kind.bytes > 4
+  Variable {
+    name: "v",
+    address: @address,
+    kind: @kind,
+    rate: @pace.rate,
+    counter: if is_checked { @counter } else { none },
+  }
+}
+
 pub fn variables_for(wishes: [Wish]) -> List<Variable> {
-  wishes.map(wish => {
-    is_checked = wish.is_checked or wish.address % 4 + wish.kind.bytes > 4
-    Variable {
-      name: "v",
-      address: wish.address,
-      kind: wish.kind,
-      rate: wish.pace.rate,
-      counter: if is_checked { wish.counter } else { none },
-    }
-  })
+  numbered(wishes.map(wish => wish.variable()))
+}
+
+// Names the variables v0, v1 and so on, so that they can be told apart in what's printed.
+pub fn numbered(variables: [Variable]) -> List<Variable> {
+  List.filled_by(variables.size, index => Variable { ..variables[index], name: "v{index}" })
 }
 
 // A link that has room for `payload` words after one setup.

@@ -14,10 +14,10 @@ type Picks = List<Pick> where 1 <= it.size <= 5
 type Ticks = Int where 1 <= it <= 300
 type Width = Int where 1 <= it <= 40
 
-fn Pick.variable(self, name: Str) -> Variable {
+fn Pick.variable(self) -> Variable {
   is_checked = @is_checked or @symbol.kind.bytes > 4
   Variable {
-    name,
+    name: "v",
     address: @symbol.address(@element % @symbol.count),
     kind: @symbol.kind,
     rate: @pace.rate,
@@ -100,7 +100,7 @@ test "each variable's row, title, scale and gaps are those of its own readings" 
   width: Width,
   step: Ticks,
 ) {
-  variables = List.filled_by(picks.size, index => picks[index].variable("v{index}"))
+  variables = crowds.numbered(picks.map(pick => pick.variable()))
   (link, axis) = (crowds.link_for(payload, setup), Axis { window, columns: 2 * width })
   recorded = with DebugPort = Probe.new(link, seed) { record(variables, link, now) }
 

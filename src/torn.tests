@@ -64,8 +64,7 @@ test "the summary names just the wide values whose bytes changed under the same 
   odds: Percent,
   seed: u64,
 ) {
-  unnamed = crowds.variables_for(wishes)
-  variables = List.filled_by(unnamed.size, index => Variable { ..unnamed[index], name: "v{index}" })
+  variables = crowds.variables_for(wishes)
   var rng = random.new(seed), image = List.filled(80, u8(0)), film = Film { images: [] }
   for _ in 0..ticks {
     if rng.below(100) < odds { image[rng.below(image.size)] = u8(rng.below(256)) }

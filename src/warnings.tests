@@ -81,8 +81,7 @@ test "the plan's warnings are those that its own table calls for, or else that a
   setup: SmallSetup,
   judged: Judged,
 ) {
-  unnamed = crowds.variables_for(wishes)
-  variables = List.filled_by(unnamed.size, index => Variable { ..unnamed[index], name: "v{index}" })
+  variables = crowds.variables_for(wishes)
   checked = variables.filter(variable => variable.counter is not none).map(each => each.name)
   for payload in 1..=40 {
     link = Link { allowance: payload + setup, setup }
