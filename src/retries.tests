@@ -51,15 +51,15 @@ Restless is DebugPort {
   }
 }
 
-table Pace | rate: Rate {
-  hz_250   | 250_000
-  hz_200   | 200_000
-  hz_170   | 170_000
-  hz_125   | 125_000
-  hz_100   | 100_000
-  hz_50    | 50_000
-  hz_20    | 20_000
-  hz_5     | 5_000
+table SlowPace | rate: Rate {
+  hz_250       | 250_000
+  hz_200       | 200_000
+  hz_170       | 170_000
+  hz_125       | 125_000
+  hz_100       | 100_000
+  hz_50        | 50_000
+  hz_20        | 20_000
+  hz_5         | 5_000
 }
 
 table FastPace | rate: Rate {
@@ -69,8 +69,8 @@ table FastPace | rate: Rate {
 }
 
 // Values that lie side by side and share a counter, so they're merged if there's room.
-type Block { paces: Paces, is_far: Bool, is_wide: Bool }
-type Paces = List<Pace> where 1 <= it.size <= 4
+type Block { paces: SlowPaces, is_far: Bool, is_wide: Bool }
+type SlowPaces = List<SlowPace> where 1 <= it.size <= 4
 type Blocks = List<Block> where 1 <= it.size <= 4
 type FastPaces = List<FastPace> where it.size <= 3
 type Spare = Int where 1 <= it <= 24
@@ -78,7 +78,7 @@ type Percent = Int where 10 <= it <= 90
 
 fn counter_of(block: Size) -> Int { 100 * block }
 
-fn variables_for(blocks: [Block], fast: [FastPace]) -> List<Variable> {
+fn variables_of(blocks: [Block], fast: [FastPace]) -> List<Variable> {
   var variables = List<Variable>()
   for at, block in blocks {
     counter = counter_of(at)
@@ -150,7 +150,7 @@ fn expect_no_room_was_wasted(
   odds: Percent,
   seed: u64,
 ) {
-  variables = variables_for(blocks, fast)
+  variables = variables_of(blocks, fast)
   link = Link { allowance: fast.size * (setup + 1) + setup + spare, setup }
   (recorded, leftovers) = run(variables, link, longer_run, odds, seed)
   var last_in_period = Map<(Int, Int), Size>()
@@ -198,7 +198,7 @@ test "on a port with room for everything, a value is read again in each tick unt
   odds: Percent,
   seed: u64,
 ) {
-  variables = variables_for(blocks, fast)
+  variables = variables_of(blocks, fast)
   (recorded, _) = run(variables, Link { allowance: 500, setup }, longer_run, odds, seed)
   for index, variable in variables {
     own = recorded.readings_of(index)
@@ -222,7 +222,7 @@ type FastCount = Int where 0 <= it <= 3
 type Extra = Int where 0 <= it <= 4
 
 test "merged values that are discarded again and again don't wait for slower ones" (
-  pace: Pace,
+  pace: SlowPace,
   count: Count,
   is_far: Bool,
   slow_count: SlowCount,
@@ -232,7 +232,7 @@ test "merged values that are discarded again and again don't wait for slower one
 ) {
   quick = Block { paces: List.filled(count, pace), is_far, is_wide: true }
   slow = List.filled(slow_count, Block { paces: [:hz_5], is_far: true, is_wide: true })
-  variables = variables_for([quick] + slow, List.filled(fast_count, FastPace.hz_1000))
+  variables = variables_of([quick] + slow, List.filled(fast_count, FastPace.hz_1000))
 
   // The quick values fit in one tick beside the fast ones, with their counter on each side.
   link = Link { allowance: fast_count * (setup + 1) + 3 * setup + 2 + 2 * count + extra, setup }

@@ -9,7 +9,7 @@ import ./recording { Recording, period_of, record }
 // A controller whose memory at any step can be worked out. Every `cycle` steps, it makes each
 // counter odd, changes the other words one in each step, and makes the counters even again. It
 // takes up to `stride` steps between two words that are read.
-type Bench {
+type Clockwork {
   link: Link,
   counters: List<Int>,
   stride: Size,
@@ -25,13 +25,13 @@ fn count_at(step: Int) -> Int {
   2 * (step / cycle) + Int(step % cycle >= 1) + Int(step % cycle >= 25)
 }
 
-fn Bench.word_at(self, step: Int, word: Int) -> u32 {
+fn Clockwork.word_at(self, step: Int, word: Int) -> u32 {
   if @counters.has(word) { return u32(count_at(step)) }
   version = step / cycle + Int(step % cycle >= 2 + word % 20)
   u32.wrap((version * 101 + word) *% 0x9e37_79b1)
 }
 
-fn Bench.level_at(self, step: Int, variable: Variable) -> Level {
+fn Clockwork.level_at(self, step: Int, variable: Variable) -> Level {
   var bits: u64 = 0
   for byte in reverse variable.address..variable.address + variable.kind.bytes {
     bits = (bits << 8) | u64(@word_at(step, byte / 4).le_bytes()[byte % 4])
@@ -40,7 +40,7 @@ fn Bench.level_at(self, step: Int, variable: Variable) -> Level {
   variable.kind.level(bits)
 }
 
-Bench is DebugPort {
+Clockwork is DebugPort {
   fn transfer(edit self, bursts: [Burst], edit words: List<u32>) {
     idle = @link.allowance - bursts.sum(burst => @link.setup + burst.count)
     if idle < 0 { panic("too many words") }
@@ -63,11 +63,11 @@ fn run(
   ticks: Size,
   stride: Size,
   seed: u64 = 1,
-) -> (Bench, Recording) {
+) -> (Clockwork, Recording) {
   counters = variables.filter_map(variable => variable.counter.map(word => Int(word)))
-  var bench = Bench { link, counters, stride, rng: random.new(seed) }
-  recorded = with DebugPort = edit bench { record(variables, link, ticks) }
-  (bench, recorded)
+  var clockwork = Clockwork { link, counters, stride, rng: random.new(seed) }
+  recorded = with DebugPort = edit clockwork { record(variables, link, ticks) }
+  (clockwork, recorded)
 }
 
 // How many values each variable in a watch list gets in a second, with no updates.
@@ -87,7 +87,7 @@ test "every value was whole and in memory in its tick, and no period gets two" (
   seed: u64,
 ) {
   variables = crowds.variables_for(wishes)
-  (bench, recorded) = run(variables, crowds.link_for(payload, setup), 120, stride, seed)
+  (clockwork, recorded) = run(variables, crowds.link_for(payload, setup), 120, stride, seed)
   for reading in recorded.readings {
     variable = variables[reading.index]
     if reading.level is none {
@@ -95,9 +95,9 @@ test "every value was whole and in memory in its tick, and no period gets two" (
       continue
     }
 
-    expect any step in bench.steps_at_ticks[reading.tick]
-        ..bench.steps_at_ticks[reading.tick + 1] + 1 {
-      bench.level_at(step, variable) == reading.level
+    expect any step in clockwork.steps_at_ticks[reading.tick]
+        ..clockwork.steps_at_ticks[reading.tick + 1] + 1 {
+      clockwork.level_at(step, variable) == reading.level
         and (variable.counter is none or count_at(step) % 2 == 0)
     }
   }
@@ -195,13 +195,13 @@ test "a 1000 Hz variable is read in every tick, if separate reads would leave ro
   }
 }
 
-// Variables of one word that are near enough to share a read. A fast row is at 1000 Hz, but may end
-// with a slower one.
-type Row { gaps: Gaps, has_slower_end: Bool }
+// Variables of one word that are near enough to share a read. A fast cluster is at 1000 Hz, but may
+// end with a slower one.
+type Cluster { gaps: Gaps, has_slower_end: Bool }
 type Gaps = List<SmallSetup> where it.size <= 2
-type Rows = List<Row> where 1 <= it.size <= 2
+type Clusters = List<Cluster> where 1 <= it.size <= 2
 
-fn Row.variables(self, first: Size, is_fast: Bool, slow_hertz: Int) -> List<Variable> {
+fn Cluster.variables(self, first: Size, is_fast: Bool, slow_hertz: Int) -> List<Variable> {
   List.filled_by(@gaps.size + 1 + Int(is_fast and @has_slower_end), at => {
     word = first + at + @gaps.first_items(at).sum(gap => Int(gap))
     hertz = if is_fast and at <= @gaps.size { 1000 } else { slow_hertz }
@@ -223,14 +223,14 @@ fn link_for_slower_apart(variables: [Variable], setup: SmallSetup) -> Link {
 }
 
 test "a 1000 Hz variable is read in every tick, if reading the slower ones apart leaves it room" (
-  fast: Rows,
-  slow: Rows,
+  fast: Clusters,
+  slow: Clusters,
 ) {
   for setup in 1..=3 {
     for hertz in 250..=550 by 50 {
       var variables = List<Variable>()
-      for at, row in fast + slow {
-        variables.append(row.variables(100 * at, at < fast.size, hertz))
+      for at, cluster in fast + slow {
+        variables.append(cluster.variables(100 * at, at < fast.size, hertz))
       }
 
       (_, recorded) = run(variables, link_for_slower_apart(variables, setup), 60, 0)
@@ -262,13 +262,13 @@ test "no period goes by unread if one of its ticks had the idle words for its re
   link = uncrowded_link(variables, setup, extra)
 
   // The run is long enough for any period that begins in its first 200 ticks to end.
-  (bench, recorded) = run(variables, link, 320, stride)
+  (clockwork, recorded) = run(variables, link, 320, stride)
   for read in plan.plan(variables, link) {
     cost = reads.cost(read.words, setup)
     for member in read.members {
       own = recorded.readings_of(member.index)
       tried = Set.of(own.map(reading => period_of(member.variable, reading.tick)))
-      for tick, idle in bench.idle_in_ticks[..200] {
+      for tick, idle in clockwork.idle_in_ticks[..200] {
         expect tried.has(period_of(member.variable, tick)) or idle < cost
       }
     }

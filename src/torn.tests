@@ -41,7 +41,7 @@ fn ending_of(scope: Scope) -> Text {
   report.summary(scope, 1).cut_text("words that it allows.\n").1 else panic("it has that count")
 }
 
-fn ending_for(variables: [Variable], film: Film) -> Text {
+fn ending_after(variables: [Variable], film: Film) -> Text {
   var scope = scope_for(variables, wide_link)
   with DebugPort = copy film { scope.run_until(Size(film.images.size)) }
   ending_of(scope)
@@ -79,14 +79,14 @@ test "the summary names just the wide values whose bytes changed under the same 
     }
   }
 
-  expect ending_for(variables, film)
+  expect ending_after(variables, film)
     == if names.is_empty() { "" } else { "\n{warning} {names.join(" ")}\n" }
 }
 
 test "it's the bytes that count, even if both are a NaN or a zero" {
   (before, after) = each((0x7f80_0001, 0x7fc0_0001), (0, 0x8000_0000))
   images = [before, after].map(bits => concat([[0; 6], u32(bits).le_bytes(), [0; 2]]))
-  expect ending_for(watch_list.parse("a 6 f32 1000 0"), Film { images }) == "\n{warning} a\n"
+  expect ending_after(watch_list.parse("a 6 f32 1000 0"), Film { images }) == "\n{warning} a\n"
 }
 
 test "a value that's discarded between two samples doesn't hide a change" {
@@ -94,26 +94,26 @@ test "a value that's discarded between two samples doesn't hide a change" {
     u32(count).le_bytes(),
     u64(value).le_bytes(),
   ]))
-  expect ending_for(watch_list.parse("a 4 u64 1000 0"), Film { images }) == "\n{warning} a\n"
+  expect ending_after(watch_list.parse("a 4 u64 1000 0"), Film { images }) == "\n{warning} a\n"
 }
 
 // Any bytes that one of the controller's tasks publishes, with that task's counter.
-type Pick { task: Task, offset: u8, kind: Kind, pace: Pace }
-type Picks = List<Pick> where 1 <= it.size <= 5
+type Excerpt { task: Task, offset: u8, kind: Kind, pace: Pace }
+type Excerpts = List<Excerpt> where 1 <= it.size <= 5
 
-fn Pick.variable(self) -> Variable {
+fn Excerpt.variable(self) -> Variable {
   address = @task.block + 4 + @offset % (4 * @task.words - @kind.bytes + 1)
   Variable { name: "v", address, kind: @kind, rate: @pace.rate, counter: @task.block / 4 }
 }
 
 test "a variable whose counter is the right one is never called torn" (
-  picks: Picks,
+  excerpts: Excerpts,
   payload: SmallAllowance,
   setup: SmallSetup,
   seed: u64,
 ) {
   link = crowds.link_for(payload, setup)
-  var scope = scope_for(picks.map(pick => pick.variable()), link)
+  var scope = scope_for(excerpts.map(excerpt => excerpt.variable()), link)
   with DebugPort = Probe.new(link, seed) { scope.run_until(1000) }
   expect ending_of(scope) == ""
 }

@@ -136,18 +136,18 @@ test "plan doesn't warn of a list that loses samples only to updates" with scena
 }
 
 // Neighboring words that the controller never writes, so no value of theirs is discarded.
-type Block { words: Words, hertz: Hertz, is_checked: Bool }
+type Stretch { words: Words, hertz: Hertz, is_checked: Bool }
 type Words = Int where 1 <= it <= 6
 type Hertz = Int where 100 <= it <= 1000
-type Blocks = List<Block> where 1 <= it.size <= 3
+type Stretches = List<Stretch> where 1 <= it.size <= 3
 
-fn list_of(blocks: [Block]) -> Text {
+fn list_of(stretches: [Stretch]) -> Text {
   var list = ""
-  for at, block in blocks {
+  for at, stretch in stretches {
     counter = 0x8000 + 0x100 * at
-    for word in 1..=block.words {
-      list.add("v {counter + 4 * word} u32 {block.hertz}")
-      list.add(if block.is_checked { " {counter}\n" } else { "\n" })
+    for word in 1..=stretch.words {
+      list.add("v {counter + 4 * word} u32 {stretch.hertz}")
+      list.add(if stretch.is_checked { " {counter}\n" } else { "\n" })
     }
   }
 
@@ -155,12 +155,12 @@ fn list_of(blocks: [Block]) -> Text {
 }
 
 test "on the narrowest port with no other warning, plan warns just if plot then misses a sample" (
-  blocks: Blocks,
+  stretches: Stretches,
   setup: SmallSetup,
 ) with scenarios {
   set_time_limit(120s)
   with_tool(() => {
-    list = list_of(blocks)
+    list = list_of(stretches)
     for words in setup + 1..1000 {
       options = "- --words {words} --setup {setup}"
       planned = run_command("plan {options}", input: list).stdout
