@@ -1,10 +1,10 @@
 // These tests compare a triggered run with a model that keeps every reading, and searches them.
 import random
+import ./axis { Axis }
 import ./crowds { SmallAllowance, SmallSetup, Wishes }
 import ./debug_port { Allowance, Burst, DebugPort, Link }
 import ./recording { period_of, record }
 import ./scope { Scope }
-import ./strip { Axis }
 import ./report
 
 // Every byte of its memory has the same even number, which changes at random between words. So

@@ -1,7 +1,8 @@
 // Draws a strip chart in Braille characters, each of which is 2 dots wide and 4 high.
+import ./axis { Axis, View }
 import ./line { Line }
 import ./rate { Tick }
-import ./strip { Axis, Mark, View }
+import ./strip { Mark }
 import ./value { Kind, Level }
 
 pub const dots_across = 2

@@ -1,6 +1,6 @@
 // Regular times, and the columns of a chart that hold them.
+import ./axis { Axis, View }
 import ./rate { Tick }
-import ./strip { Axis, View }
 
 pub type Step = Tick where it >= 1
 

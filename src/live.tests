@@ -1,11 +1,11 @@
 import unicode
+import ./axis { Axis }
 import ./capture { Request }
 import ./condition
 import ./debug_port { DebugPort, Link }
 import ./probe { Probe }
 import ./rate { hertz_text }
 import ./scope { Channel }
-import ./strip { Axis }
 import ./watch_list
 
 // These have long and short numbers, a name with digits, wide characters and a missed sample.

@@ -3,6 +3,7 @@ import cli
 import io
 import system
 import terminal
+import ./axis { Axis }
 import ./capture { Request }
 import ./chart { Height }
 import ./condition
@@ -15,7 +16,6 @@ import ./rate { Tick }
 import ./report
 import ./sampler { Sampler }
 import ./scope { Scope }
-import ./strip { Axis }
 import ./trigger { Hold }
 import ./warnings { judged_ticks }
 import ./watch_list { Variable }

@@ -1,10 +1,10 @@
 // These tests compare the printed summary with what the sampler's readings say that it should be.
+import ./axis { Axis }
 import ./crowds { Pace, SmallAllowance, SmallSetup }
 import ./debug_port { DebugPort }
 import ./probe { Probe }
 import ./recording { record }
 import ./sampler { Reading }
-import ./strip { Axis }
 import ./watch_list { Variable }
 
 // One of the controller's variables.

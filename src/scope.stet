@@ -1,10 +1,11 @@
 // Watches variables, and keeps what there is to show of each.
+import ./axis { Axis }
 import ./capture { Capture, Request }
 import ./debug_port { Link }
 import ./plan
 import ./rate { Tick, every_tick, period_at }
 import ./sampler { Reading, Sampler }
-import ./strip { Axis, Mark, Strip, missed_until }
+import ./strip { Mark, Strip, missed_until }
 import ./tally { Tally }
 import ./watch_list { Variable }
 import ./witness { Witness }

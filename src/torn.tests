@@ -1,12 +1,12 @@
 // These tests are about the summary's last line, which names the variables that may be torn.
 import random
+import ./axis { Axis }
 import ./crowds { Pace, SmallAllowance, SmallSetup, Wishes }
 import ./debug_port { Burst, DebugPort, Link }
 import ./probe { Probe }
 import ./recording { record }
 import ./report
 import ./scope { Scope }
-import ./strip { Axis }
 import ./symbols { Task }
 import ./value { Kind }
 import ./watch_list { Variable }

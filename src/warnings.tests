@@ -1,11 +1,11 @@
 // These tests compare the printed warnings with what a plain model makes of the printed table.
+import ./axis { Axis }
 import ./crowds { SmallSetup, Wishes }
 import ./debug_port { DebugPort }
 import ./plan
 import ./probe { Probe }
 import ./report
 import ./scope { Scope }
-import ./strip { Axis }
 
 // A row of the plan's table: its rate, the size of each burst, and its variables.
 type Row { millihertz: Int, bursts: List<Int>, names: List<Text> }
