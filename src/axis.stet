@@ -1,6 +1,8 @@
 // Which of a chart's columns holds which time, as the chart fills and then scrolls.
 //
-// A column is one dot wide, so a character has two.
+// A column is one dot wide, so a character has two. A `column` is counted from the start of the
+// run, and an `offset` from the left edge of the chart. A function that takes a view counts its
+// offsets from the left edge of that.
 import ./rate { Rate, Tick, every_tick }
 
 // The chart shows the last `window` ticks in `columns` columns.
@@ -8,6 +10,8 @@ pub data Axis { window: Tick, columns: Size } where window >= 1, columns >= 1
 
 // The columns from..to of a chart, which are all that a screen has room for.
 pub data View { from: Size, to: Size } where from < to
+
+pub fn View.size(self) -> Size { @to - @from }
 
 pub fn Axis.whole(self) -> View { View { from: 0, to: @columns } }
 
@@ -36,18 +40,18 @@ pub spec fn Axis.holds(self, offset: Int, tick: Int, now: Tick) -> Bool {
   (@leftmost(now) + offset) * @window <= tick * @columns < (@leftmost(now) + offset + 1) * @window
 }
 
-// Returns the column at the chart's left edge, and the first that hasn't begun.
-pub fn Axis.columns_shown(self, now: Tick) -> (Int, Int) {
-  end = (now * @columns).ceil_div(@window)
-  (max(end - @columns, 0), end)
+// Returns how many columns have scrolled off the chart's left edge.
+pub fn Axis.columns_scrolled(self, now: Tick) -> Size {
+  claim result == @leftmost(now)
+
+  max((now * @columns).ceil_div(@window) - @columns, 0)
 }
 
 // Returns how many of the chart's columns have begun. The last of them is the present.
 pub fn Axis.columns_filled(self, now: Tick) -> Size {
   claim result == @columns_begun(now) - @leftmost(now)
 
-  (start, end) = @columns_shown(now)
-  end - start
+  min((now * @columns).ceil_div(@window), @columns)
 }
 
 // Returns the times at the left and right ends of a view that has the present in it.
@@ -62,7 +66,7 @@ pub fn Axis.ends(self, view: View, now: Tick) -> (Tick, Tick) {
     (tick >= result.1) == (tick >= now and tick * @columns >= view.to * @window)
   }
 
-  first = @columns_shown(now).0 + view.from
+  first = @columns_scrolled(now) + view.from
   (
     Tick((first * @window).ceil_div(@columns)),
     Tick(max(now, (view.to * @window).ceil_div(@columns))),
@@ -78,13 +82,15 @@ pub fn Axis.place_of(self, view: View, tick: Tick, now: Tick) -> Size? {
     view.from + offset < @columns_begun(now) - @leftmost(now)
   }
 
-  Size.of(@column_at(tick) - @columns_shown(now).0 - view.from)
+  Size.of(@column_at(tick) - @columns_scrolled(now) - view.from)
 }
 
-// Returns the ticks from..to that a column of the chart holds. A narrow one may hold none.
-pub fn Axis.ticks_at(self, offset: Size, now: Tick) -> (Int, Int) {
-  claim every tick: Int { (result.0 <= tick < result.1) == @holds(offset, tick, now) }
+// Returns the ticks from..to that a column of a view holds. A narrow one may hold none.
+pub fn Axis.ticks_at(self, view: View, offset: Size, now: Tick) -> (Int, Int) {
+  claim every tick: Int {
+    (result.0 <= tick < result.1) == @holds(view.from + offset, tick, now)
+  }
 
-  column = @columns_shown(now).0 + offset
+  column = @columns_scrolled(now) + view.from + offset
   ((column * @window).ceil_div(@columns), ((column + 1) * @window).ceil_div(@columns))
 }

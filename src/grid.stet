@@ -9,15 +9,15 @@ pub data Grid { step: Step, origin: Tick }
 
 pub spec fn Grid.has(self, tick: Int) -> Bool { (tick - @origin) % @step == 0 }
 
-// Returns whether each of the chart's columns holds one of the grid's times that has passed.
-pub fn Grid.notches(self, axis: Axis, now: Tick) -> List<Bool> {
-  claim result.size == axis.columns
+// Returns whether each of a view's columns holds one of the grid's times that has passed.
+pub fn Grid.notches(self, axis: Axis, view: View, now: Tick) -> List<Bool> {
+  claim result.size == view.to - view.from
   claim every offset, is_notched in result {
-    is_notched == any tick in 0..now { @has(tick) and axis.holds(offset, tick, now) }
+    is_notched == any tick in 0..now { @has(tick) and axis.holds(view.from + offset, tick, now) }
   }
 
-  List.filled_by(axis.columns, offset => {
-    (from, to) = axis.ticks_at(offset, now)
+  List.filled_by(view.size(), offset => {
+    (from, to) = axis.ticks_at(view, offset, now)
     @first_from(from) < min(to, now)
   })
 }

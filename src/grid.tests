@@ -3,7 +3,9 @@ type Time = Int where 0 <= it <= 1000
 type Columns = Int where 1 <= it <= 40
 
 fn Grid.shown(self, axis: Axis, now: Tick) -> Text {
-  @notches(axis, now).map(is_notched => Text(if is_notched { "|" } else { "." })).join("")
+  @notches(axis, axis.whole(), now)
+    .map(is_notched => Text(if is_notched { "|" } else { "." }))
+    .join("")
 }
 
 const ten_each = Axis { window: 100, columns: 10 }
@@ -42,6 +44,7 @@ test "each time's notch is where a trigger's mark would be, and there are no oth
   window: Span,
   columns: Columns,
   now: Time,
+  left_out: u8,
 ) {
   axis = Axis { window, columns }
   var expected = List.filled(columns, false)
@@ -51,5 +54,10 @@ test "each time's notch is where a trigger's mark would be, and there are no oth
     }
   }
 
-  expect Grid { step, origin }.notches(axis, now) == expected
+  grid = Grid { step, origin }
+  expect grid.notches(axis, axis.whole(), now) == expected
+
+  // A part of the chart has its own part of the notches.
+  view = View { from: left_out % columns, to: columns }
+  expect grid.notches(axis, view, now) == expected[view.from..]
 }

@@ -76,20 +76,20 @@ fn bursts_text(words: [Word]) -> Text {
 }
 
 // Returns each variable's title and chart, any mark for the trigger's time, and then the time axis
-// that they share. Charts are narrowed to fit in `columns`, and a scale that doesn't fit beside its
-// chart is added to the title.
-pub fn charts(scope: Scope, height: Height, step: Step?, columns: Size? = none) -> List<Line> {
+// that they share. Charts are narrowed to fit in `room` characters, and a scale that doesn't fit
+// beside its chart is added to the title.
+pub fn charts(scope: Scope, height: Height, step: Step?, room: Size? = none) -> List<Line> {
   now = scope.now()
   axis = scope.axis
-  view = columns.map(room => chart.view_for(axis, now, room)) else axis.whole()
-  notches = grid_for(scope, step)?.notches(axis, now) else List.filled(axis.columns, false)
+  view = room.map(characters => chart.view_for(axis, now, characters)) else axis.whole()
+  notches = grid_for(scope, step)?.notches(axis, view, now) else List.filled(view.size(), false)
   var lines = List<Line>()
   for channel in scope.channels {
     all_marks = channel.strip.columns(now)
     (marks, kind) = (all_marks[view.from..view.to], channel.variable.kind)
-    drawn = chart.draw(marks, notches[view.from..view.to], kind, height)
+    drawn = chart.draw(marks, notches, kind, height)
     var title = title_of(channel, now)
-    is_cut = columns is some(room) and not drawn.all(line => line.fits_in(room))
+    is_cut = room is some(characters) and not drawn.all(line => line.fits_in(characters))
     if is_cut and chart.scale_text(marks, kind) is some(scale) {
       title.pieces.push(:whole("  scale {scale}"))
     }
@@ -98,14 +98,14 @@ pub fn charts(scope: Scope, height: Height, step: Step?, columns: Size? = none) 
     lines.append(drawn)
   }
 
-  if scope.capture?.time() is some(time) and axis.place_of(view, time, now) is some(column) {
+  if scope.capture?.time() is some(time) and axis.place_of(view, time, now) is some(offset) {
     // The chart's frame takes the first character.
-    lines.push(Line { pieces: [:cuttable(" ".repeat(1 + column / chart.dots_across) + "^")] })
+    lines.push(Line { pieces: [:cuttable(" ".repeat(1 + offset / chart.dots_across) + "^")] })
   }
 
   (start, end) = axis.ends(view, now)
   (from, to) = (time_text(start), time_text(end))
-  width = (view.to - view.from) / chart.dots_across + chart.frame_width
+  width = view.size() / chart.dots_across + chart.frame_width
   gap = max(width - from.size - to.size, 1)
   lines.push(Line { pieces: [:whole(from), :whole(" ".repeat(gap) + to)] })
   lines

@@ -102,7 +102,7 @@ pub fn Strip.add(edit self, period: Size, mark: Mark) {
   @periods = proof_only(missed_until(@periods, period) + [mark])
 }
 
-// Returns the columns that the chart shows at this time. Any that are still to come are empty.
+// Returns all of the chart's columns at this time. Any that are still to come are empty.
 pub fn Strip.columns(self, now: Tick) -> List<Mark> {
   proved require @periods.size <= period_at(@rate, now) + 1
 
@@ -115,7 +115,8 @@ pub fn Strip.columns(self, now: Tick) -> List<Mark> {
     }
   }
 
-  (start, end) = @axis.columns_shown(now)
+  start = @axis.columns_scrolled(now)
+  end = start + @axis.columns_filled(now)
   var runs = @runs.map(run => run), marks = List.filled(@axis.columns, Mark {})
   if @misses_before(period_at(@rate, now)) is some(misses) { runs.push(misses) }
   prove every column in start..end {
