@@ -40,18 +40,17 @@ pub spec fn Axis.holds(self, offset: Int, tick: Int, now: Tick) -> Bool {
   (@leftmost(now) + offset) * @window <= tick * @columns < (@leftmost(now) + offset + 1) * @window
 }
 
-// Returns how many columns have scrolled off the chart's left edge.
-pub fn Axis.columns_scrolled(self, now: Tick) -> Size {
-  claim result == @leftmost(now)
+// Returns the first column that hasn't begun.
+pub fn Axis.next_column(self, now: Tick) -> Int { (now * @columns).ceil_div(@window) }
 
-  max((now * @columns).ceil_div(@window) - @columns, 0)
-}
+// Returns how many columns have scrolled off the chart's left edge.
+pub fn Axis.columns_scrolled(self, now: Tick) -> Int { max(@next_column(now) - @columns, 0) }
 
 // Returns how many of the chart's columns have begun. The last of them is the present.
 pub fn Axis.columns_filled(self, now: Tick) -> Size {
   claim result == @columns_begun(now) - @leftmost(now)
 
-  min((now * @columns).ceil_div(@window), @columns)
+  @next_column(now) - @columns_scrolled(now)
 }
 
 // Returns the times at the left and right ends of a view that has the present in it.

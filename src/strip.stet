@@ -115,8 +115,7 @@ pub fn Strip.columns(self, now: Tick) -> List<Mark> {
     }
   }
 
-  start = @axis.columns_scrolled(now)
-  end = start + @axis.columns_filled(now)
+  (start, end) = (@axis.columns_scrolled(now), @axis.next_column(now))
   var runs = @runs.map(run => run), marks = List.filled(@axis.columns, Mark {})
   if @misses_before(period_at(@rate, now)) is some(misses) { runs.push(misses) }
   prove every column in start..end {
