@@ -158,7 +158,6 @@ inline fn Schedule.send_next(
 
   spec words = words_of(planned, attempt.read)
   while attempt.words_sent < read.words.size {
-    invariant attempt.words_sent > 0 and words == words_of(planned, attempt.read)
     invariant words_in(packet.bursts) + words[min(attempt.words_sent, words.size)..]
       == owed + words_of_all(planned, started.items()[old started.size..])
 
@@ -167,8 +166,6 @@ inline fn Schedule.send_next(
       return none
     }
 
-    prove words[attempt.words_sent..]
-      == [Int(read.words[attempt.words_sent])] + words[attempt.words_sent + 1..]
     attempt.words_sent += 1
   }
 
