@@ -225,92 +225,37 @@ written.
 - A gap hides a `!` as well as a notch.
 
 ## What's proved, and what's tested
-The port has no operation that writes or halts, and the controller's memory is private to it.
+`stet prove` checks these rules for every input, though not that the program never stops with an
+error or hangs. `stet prove --list-claims` gives their exact terms.
+- The port, which has no way to write or halt, is used once in each tick and never beyond its
+  allowance. The controller's clock moves on by one tick whatever is read.
+- A value that's kept is made of its own variable's words, and is dated by the tick that the first
+  came in. A value is discarded just if its counter was odd or changed during its read.
+- The counts of kept, missed and discarded samples and of words carried are true, and so is the
+  achieved rate, rounded down to a thousandth of a hertz.
+- The line under a chart has a gap just where a sample was missed, and each column has the lowest
+  and highest values of its own periods. The time axis, the notches and the `^` agree with those
+  columns, however far the chart has scrolled.
+- A trigger fires at the first place where its kept samples call for it, and each value that's given
+  for its time is from that time's own period.
+- A live chart has the present in it, and a line never ends inside a part that's marked as a number.
+- The reads that `plan` finds too long, and the samples that mark a variable as torn, are just those
+  that are described above.
 
-These rules are proved, though it isn't proved that the program never stops with an error or hangs:
-- **The port** is used once in each tick, and never for more than its allowance. The count of words
-  carried is the true one.
-- **The controller's clock** moves on by exactly one tick, whatever is read in it. That it does the
-  same work as if it weren't watched is only tested.
-- **Each value that's kept** is made of its own variable's words as the port returned them, and is
-  dated by the tick that the first came in. If it has a counter, that was even and the same before
-  and after them. A value is discarded only if its counter was odd or changed during its read. This
-  holds for reads that are merged, split over ticks or made again. Turning the words into numbers is
-  only tested.
-- **The counts** of kept and discarded values count each of a variable's values once, and no other
-  variable's. The count of misses is the number of periods that ended without a value.
-- **The achieved rate** is right to a thousandth of a hertz, rounded down. It equals the wanted rate
-  only if none was missed.
-- **The variables that `plan` finds too long** are just those whose reads can't be cut in two to fit
-  between the reads at 500 Hz or more. They're in the plan's order.
-- **The line under a chart** has a gap just where a sample was missed. Each column of the chart has
-  the lowest and highest values of its own periods. Telling which values are finite is only tested.
-- **The part of a live chart that's shown** has the present in it, and as many characters as fit in
-  its frame, or else one. If any older ones are left out, the present is in its last.
-- **The time axis** starts at the first tick that hasn't scrolled off the part that's shown. Every
-  miss whose period starts between its two times has a gap in that part.
-- **A variable is marked as torn** just if two successive samples of it were recorded with different
-  bytes and the same count. Taking those from a read, for just the values that lie in more than one
-  word, is only tested.
-- **A trigger** fires at the first place where its variable's kept samples call for it, and nowhere
-  else. It finds the last earlier sample that didn't meet the condition, and the misses between.
-  Until it fires, it counts every sample as one that met the condition or didn't. Comparing a value
-  with the level is only tested.
-- **Each value for the trigger's time** is a kept sample of that variable, from its own period that
-  holds that time. If that period has none, it's `missed` if the period has ended, and otherwise
-  `not yet`.
-- **The column for the `^`** is the one that holds the trigger's time. There's none just if that
-  time has scrolled off.
-- **A grid's notches** are at just the characters that hold one of its times, from 0s until before
-  the run's end, however far the chart has scrolled. A gap or a `!` always shows instead of a notch.
-  Choosing the step and the time to count from is only tested.
-- **A line of the live screen** has all of its parts up to the first that doesn't fit. If that part
-  is a number, the line ends before it. If it's a chart or a name, it's only tested that the line
-  stops at the screen's edge, with no part of a number after it. Telling which parts are numbers is
-  only tested too.
-
-These rules all leave out the same three jobs, which are only tested:
-- **Reading what you ask for:** the watch list, the options and the trigger's condition.
-- **Getting the samples:** that every variable is in the plan, that its reads are made, and how many
-  samples it loses. What's proved is that a loss is counted and marked.
-- **Putting the output together:** drawing the traces and scales, handing each chart its part,
-  gaps and notches, placing the `^`, and printing each number, time and warning in the right place.
-
-Checked as it runs, where a failure would stop the program:
-- Each planned read has all of its variables' words, between two looks at their counter.
-- The simulated port is never asked for more than its own allowance.
-- No variable gets two samples in a period.
-
-Only tested, on generated watch lists and ports:
-- Every value that's kept was whole, and was in memory in the tick that it's dated by.
-- The printed table, titles, scales, gaps and time axis are what a plain model makes of the
-  readings.
-- A triggered run ends when it should, and prints a plain run's summary for that length, with what a
-  plain model of the trigger adds. It stores at most four samples of each variable when it ends.
-- With or without a trigger, a grid adds to the summary just the notches and the line that a plain
-  model gives.
-- Merging never needs more words than reading each variable alone.
-- If no value is discarded, and the port has room for every read with the longest to spare, no
-  sample is missed. However slow the port is, every variable keeps getting its turn.
-- Unless the port is crowded, a period goes unread only if none of its ticks had the idle words for
-  the whole read.
-- `plan` prints just the warnings that its own table calls for. If there are none, it says that some
-  reads don't fit just if `plot` then misses a sample with no value discarded.
-- A 1000 Hz variable is read in every tick, if the variables would all fit when read separately, or
-  if the slower ones would beside the plan's 1000 Hz reads.
-- A lone value of the controller gets a sample within a second, at 10 to 1000 Hz, if its port could
-  read it in the shortest time between two updates.
-- The summary calls torn just the variables that a plain model does, and never one whose counter is
-  the right one.
-- On a port with time to spare, a discarded value that fits between the fast reads is read again
-  before its period ends, even while slower ones are waiting.
-- However busy the port is, a discarded value is given up on only if no later tick of its period had
-  the idle words for its read, alone or with a next tick that only the fast variables used. That's
-  tried on merged wide values, at 5 to 250 Hz, with retries that are discarded too.
-
-Reading watch lists, the live screen and the exit codes are tested too. That screen is tried with
-one list, on 0 to 100 columns and 0 to 30 rows. Each line has to show its own numbers, whole, and
-all of them that fit. Each chart has to be the part of the summary's that reaches the present.
+The rest is only tested, by `stet test --scripts`, much of it on generated lists and ports against
+plain models. That covers reading the watch list and the options, turning words into numbers,
+comparing them with a trigger's level, and passing the right samples to the check for torn values.
+It covers drawing and printing, the other warnings, the exit codes, and that the controller does
+just what it would do unwatched. **How many samples you get is only tested too:** what's proved is
+that a loss is counted and marked. The program also checks as it runs that each read holds all of
+its variables, and that no variable gets two samples in a period.
 
 An hour of examples/arm.watch takes about 2 seconds and 2 MB. Memory grows with the number of
 variables and the width of the charts, and not with the length of the run or a trigger's hold.
+
+## The source
+All of it is in src/, and each module begins by saying what it's for. `merge` makes reads of the
+variables, and `plan` chooses among the results, by asking `fit`, `load` and `rehearsal`. In each
+tick, `schedule` fills a packet and `sampler` turns the reply into readings. `scope` gathers those,
+and `report` and `live` show them. The tests of whole commands are in src/main.tests and
+src/end_to_end/, and NOTES.md has the rules that a change has to keep.
