@@ -10,12 +10,12 @@
    times on the axis. Nothing is made up to fill it.
 5. The rate that's reported is the rate that I really got.
 6. If the port has room to spare, I lose samples only to updates. So if no variable has a counter
-   and `plan` gives no warning, 10 s of `plot` misses nothing. A port whose reads don't fit in their
-   periods has no room to spare, and on any port, every variable still gets its turn.
+   and `plan` gives no warning, 10 s of `plot` misses nothing. A port has no room to spare if `plan`
+   says that some reads don't fit. Even then, or on a crowded port, every variable gets its turn.
 7. While the port has room for its whole merged read before its period ends, a discarded value is
    read again. A value that can't be read again doesn't hold up one that can.
-8. Merging my variables never shuts out a 1000 Hz one, if reading each of them separately would have
-   left room for it.
+8. Merging my variables into one read never shuts out a 1000 Hz variable that separate reads would
+   have left room for.
 9. A lone variable gets samples on any port that could read it between two updates.
 10. `plan` names every variable whose read is below 500 Hz and too long, and no other.
 11. The trigger fires at the first place where my kept samples call for it, and nowhere else.

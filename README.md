@@ -211,8 +211,8 @@ written.
 ## Limits
 - **Discarding torn values depends on the list naming the right counter.** With a wrong one they're
   kept, and can fire a trigger. If two successive kept samples of a value that lies in more than one
-  word have different bytes but the same count, the summary's last line says that it may be torn.
-  That changes nothing else, and a wrong counter that keeps moving goes unnoticed.
+  word have different bytes but the same count, the summary's last line names the variable as one
+  that may be torn. That changes nothing else, and a wrong counter that keeps moving goes unnoticed.
 - On an overloaded port, the slowest variable can take all of the loss.
 - `plan`'s count of words leaves out the setups that a cut read repeats, and those that neighboring
   reads share. So 1000 Hz variables can lose samples under "little room", and a list with "That's
@@ -238,17 +238,19 @@ error or hangs. `stet prove --list-claims` gives their exact terms.
   columns, however far the chart has scrolled.
 - A trigger fires at the first place where its kept samples call for it, and each value that's given
   for its time is from that time's own period.
-- A live chart has the present in it, and a line never ends inside a part that's marked as a number.
+- The part of a live chart that's shown has the present in it. If a number is the first thing on its
+  line that doesn't fit, the line ends before it.
 - The reads that `plan` finds too long, and the samples that mark a variable as torn, are just those
   that are described above.
 
 The rest is only tested, by `stet test --scripts`, much of it on generated lists and ports against
-plain models. That covers reading the watch list and the options, turning words into numbers,
-comparing them with a trigger's level, and passing the right samples to the check for torn values.
-It covers drawing and printing, the other warnings, the exit codes, and that the controller does
-just what it would do unwatched. **How many samples you get is only tested too:** what's proved is
-that a loss is counted and marked. The program also checks as it runs that each read holds all of
-its variables, and that no variable gets two samples in a period.
+plain models. **That includes how many samples you get:** what's proved is that a loss is counted
+and marked. It also includes the code that feeds those rules, which reads the watch list and the
+options, turns words into numbers, tells which are finite or meet a trigger's level, and picks the
+samples to check for tearing. Putting the output together is only tested too, and so are the other
+warnings, the exit codes, and that the controller does just what it would do unwatched. The program
+checks as it runs that each read holds all of its variables, and that none gets two samples in a
+period.
 
 An hour of examples/arm.watch takes about 2 seconds and 2 MB. Memory grows with the number of
 variables and the width of the charts, and not with the length of the run or a trigger's hold.

@@ -72,7 +72,7 @@ pub fn Reserve.shut_out_by(self, words: [Word]) -> Size {
   @steady_totals.size - @steady_totals.partition_point(total => total <= left)
 }
 
-// Whether these words could fit in any two ticks. A no rules out a read's retries for the whole
+// Whether these words could ever fit in two ticks. A no rules out a read's retries for the whole
 // run, so this takes the best case, in which every read that can skip those ticks does.
 pub fn Reserve.fits_ever(self, words: [Word]) -> Bool {
   @words == 0 or reads.fits_in_two(words, @link.allowance - @nonstop_words, @link.setup)
